@@ -1,0 +1,3 @@
+# condense
+
+Condenses a substation's log of contact changes into breaker operations.
