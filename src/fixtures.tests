@@ -1,7 +1,42 @@
 // What the tests of several modules share.
+import ./breakers { Table }
+import ./event_log
+import ./readings { Reading }
 
 pub const table_text = """
   breaker,a_contact,b_contact,open_command,close_command,settle,travel,reclose_wait,reclaim,command_wait,chatter_gap,chatter_changes
   North,A,B,OPEN,CLOSE,10ms,100ms,20s,1m,2s,1s,6
   South,SA,SB,,,5ms,150ms,5s,10s,3s,500ms,4
   """
+
+// A time in the tests, in milliseconds after the start of 1970.
+pub fn at(ms: Int) -> Moment { Moment.from_ms(ms) }
+
+// Reads a script such as "0 A OFF; 40 B ON STATUS", in which each step has a time in milliseconds,
+// a contact, a state and, unless it's GOOD, a quality mark. Returns a log with a line for each.
+pub fn log_of(script: Str) -> List<Text> {
+  script.split(';').filter(step => not step.is_blank()).map(step => {
+    [ms, contact, state, ..] = step.words().list() else panic("a step has three words or four")
+    time = event_log.format_time(at(ms.to_int() else panic("a step begins with its time")))
+    "{time} {contact.pad_end(20)} {state.pad_end(3)} {step.words().get(3) else "GOOD"}"
+  })
+}
+
+// The readings of a script about the breaker North.
+pub fn readings_of(script: Str) -> List<Reading> {
+  contacts = Table.parse(table_text).contacts
+  var readings = List<Reading>()
+  for index, line in log_of(script) {
+    entry = event_log.parse_line(line) else panic("the script is valid")
+    contact = contacts.get(entry.contact) else panic("the script's contacts are in the table")
+    readings.push(Reading {
+      line: index + 1,
+      time: entry.time,
+      role: contact.role,
+      is_on: entry.is_on,
+      quality: entry.quality,
+    })
+  }
+
+  readings
+}

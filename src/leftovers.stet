@@ -1,0 +1,12 @@
+// The lines that belong to no episode.
+
+pub type Reason =
+  | malformed  // It isn't in the log's format.
+  | blank
+  | unlisted_contact  // The table doesn't have its contact.
+  | repeat            // It says nothing new.
+  | first_status      // It only gives the position that the breaker started in.
+  | unused_command    // It's about a command's contact, and no operation answered it.
+
+// Lines are numbered from 1.
+pub data Leftover { line: Int, reason: Reason }

@@ -1,0 +1,36 @@
+// What the log's lines say about one breaker's contacts, and which of them are news.
+import ./breakers { Role }
+import ./event_log { Quality }
+import ./leftovers { Leftover }
+
+pub data Reading { line: Int, time: Moment, role: Role, is_on: Bool, quality: Quality }
+
+// What's known of one contact.
+pub type Level = on | off | untrusted | unheard
+
+pub fn Reading.level(self) -> Level {
+  if @quality == :bad { :untrusted } else if @is_on { :on } else { :off }
+}
+
+// Returns the readings that change what's known of their contact. They have to be in time order.
+pub fn drop_repeats(readings: [Reading], edit leftovers: List<Leftover>) -> List<Reading> {
+  var changes = List<Reading>(), known = Map<Role, Level>()
+
+  // A replayed line sorts beside its original. Comparing it with the known level isn't enough,
+  // since the contact may have gone on and off again within that millisecond.
+  var said_at = Map<(Role, Level), Moment>()
+
+  for reading in readings {
+    (role, level) = (reading.role, reading.level())
+    if known.get(role) == level or said_at.get((role, level)) == reading.time {
+      leftovers.push(Leftover { line: reading.line, reason: :repeat })
+    } else {
+      known[role] = level
+      changes.push(reading)
+    }
+
+    said_at[(role, level)] = reading.time
+  }
+
+  changes
+}
