@@ -1,5 +1,5 @@
 // What the tests of several modules share.
-import ./breakers { Table }
+import ./breakers { Limits, Table }
 import ./event_log
 import ./readings { Reading }
 
@@ -40,3 +40,5 @@ pub fn readings_of(script: Str) -> List<Reading> {
 
   readings
 }
+
+pub fn north_limits() -> Limits { Table.parse(table_text).breakers[0].limits }

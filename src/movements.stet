@@ -1,0 +1,122 @@
+// Follows a breaker's two contacts from one settled position to the next.
+import ./breakers { Limits, Role }
+import ./readings { Level, Reading }
+
+pub type Position = open | closed | moving | unknown
+
+pub data Contacts { a: Level, b: Level }
+
+// The breaker is at rest only if its contacts are both trusted and disagree.
+table position_at_rest(a: Level, b: Level) -> Position? {
+  :on  | :off => :closed
+  :off | :on  => :open
+  _    | _    => none
+}
+
+fn Contacts.at_rest(self) -> Position? { position_at_rest(@a, @b) }
+
+fn Contacts.agree(self) -> Bool { @a == @b and @a is :on | :off }
+
+fn Contacts.unheard_count(self) -> Int { [@a, @b].count(level => level == :unheard) }
+
+pub type Kind =
+  | opening
+  | closing
+  | flicker        // A contact changed and came back, while the breaker stayed where it was.
+  | first_status   // Status lines gave a position where none was known.
+  | unseen_change  // It's in the other position, but the log didn't see it get there.
+  | under_way      // The log ends before the travel time is up.
+  | unclear
+
+pub type Changes = List<Reading> where it.size > 0
+
+// The changes from leaving one settled position to reaching the next, or else to the log's end.
+pub data Movement { before: Contacts, after: Contacts, changes: Changes, end: Moment }
+
+pub fn Movement.start(self) -> Moment { @changes[0].time }
+
+pub fn Movement.is_slow(self, limits: Limits) -> Bool { @end - @start() > limits.travel }
+
+fn Movement.was_seen(self) -> Bool { @changes.all(change => change.quality == :good) }
+
+// Where the breaker is at the movement's end.
+pub fn Movement.position(self, limits: Limits) -> Position {
+  if @after.at_rest() is some(position) { return position }
+  if @after.agree() and @was_seen() and not @is_slow(limits) { :moving } else { :unknown }
+}
+
+fn longest_pause(changes: [Reading]) -> Duration {
+  var longest = 0s
+  for i in 1..changes.size {
+    longest = max(longest, changes[i].time - changes[i - 1].time)
+  }
+
+  longest
+}
+
+// Says whether a movement that came back to where it began can be put down to its contacts alone.
+fn Movement.is_flicker(self, limits: Limits) -> Bool {
+  if longest_pause(@changes) > max(limits.travel, limits.chatter_gap) { return false }
+
+  // If both changed and one of them held, the other's chatter may be hiding a real operation.
+  of_a = @changes.filter(change => change.role == :a)
+  of_b = @changes.filter(change => change.role == :b)
+  of_a.is_empty()
+    or of_b.is_empty()
+    or max(longest_pause(of_a), longest_pause(of_b)) < limits.settle
+}
+
+fn Movement.is_first_status(self) -> Bool {
+  @changes.size == @before.unheard_count() and @changes.all(change => change.quality == :status)
+}
+
+// A contact can chatter in a log that never mentions the other one, so its return to where it
+// began ends a movement too.
+fn can_end_movement(before: Contacts, after: Contacts) -> Bool {
+  after.at_rest() is not none or (after == before and after.unheard_count() > 0)
+}
+
+pub fn Movement.kind(self, limits: Limits) -> Kind {
+  if not can_end_movement(@before, @after) {
+    return if @position(limits) == :moving { :under_way } else { :unclear }
+  }
+
+  if @after == @before {
+    return if @was_seen() and @is_flicker(limits) { :flicker } else { :unclear }
+  }
+
+  if @before.at_rest() is none {
+    return if @is_first_status() { :first_status } else { :unclear }
+  }
+
+  if not @was_seen() { return :unseen_change }
+  if @after.at_rest() == :open { :opening } else { :closing }
+}
+
+// A good line says that its contact changed, so the first one also shows how the contact started.
+fn starting_level(changes: [Reading], role: Role) -> Level {
+  first = changes.first_where(change => change.role == role) else return :unheard
+  if first.quality != :good { :unheard } else if first.is_on { :off } else { :on }
+}
+
+// `changes` are those of one breaker's a and b contacts, in time order and without repeats.
+pub fn find_movements(changes: [Reading], limits: Limits, log_end: Moment) -> List<Movement> {
+  var before = Contacts { a: starting_level(changes, :a), b: starting_level(changes, :b) }
+  var after = before, first = 0, movements = List<Movement>()
+
+  for at, change in changes {
+    if change.role == :a { after.a = change.level() } else { after.b = change.level() }
+
+    can_end = can_end_movement(before, after)
+    if changes.get(at + 1) is some(next) {
+      if not can_end or next.time - change.time < limits.settle { continue }
+    }
+
+    end = if can_end { change.time } else { log_end }
+    movements.push(Movement { before, after, changes: copy changes[first..at + 1], end })
+    before = after
+    first = at + 1
+  }
+
+  movements
+}
