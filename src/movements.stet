@@ -35,6 +35,8 @@ pub data Movement { before: Contacts, after: Contacts, changes: Changes, end: Mo
 
 pub fn Movement.start(self) -> Moment { @changes[0].time }
 
+pub fn Movement.lines(self) -> List<Int> { @changes.map(change => change.line) }
+
 pub fn Movement.is_slow(self, limits: Limits) -> Bool { @end - @start() > limits.travel }
 
 fn Movement.was_seen(self) -> Bool { @changes.all(change => change.quality == :good) }

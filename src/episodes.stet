@@ -1,0 +1,133 @@
+// Groups a breaker's movements into episodes, and decides how each one ended.
+import ./breakers { Breaker, Limits }
+import ./leftovers { Leftover }
+import ./movements { Movement, Position }
+
+pub type Outcome =
+  | reclosed    // It opened, closed by itself and stayed closed.
+  | lockout     // It tried to close, opened again and stayed open.
+  | no_reclose  // It opened and stayed open, with no attempt to close.
+  | closed      // It closed, but not as an automatic attempt.
+  | chatter
+  | flicker        // A contact changed and came back, too few times to be chatter.
+  | unseen_change  // It was found in the other position.
+  | unfinished     // The log ends too soon to tell.
+  | unknown        // Its contacts agreed for too long, or couldn't be trusted.
+
+pub data Episode {
+  breaker: Text,
+  start: Moment,
+  end: Moment,
+  outcome: Outcome,
+  position: Position,  // at the episode's end
+  openings: Int,
+  closings: Int,
+  lines: List<Int>,
+}
+
+fn summarize(breaker: Breaker, run: [Movement], outcome: Outcome) -> Episode {
+  require run.size > 0
+
+  last = run[run.size - 1]
+  Episode {
+    breaker: breaker.name,
+    start: run[0].start(),
+    end: last.end,
+    outcome,
+    position: last.position(breaker.limits),
+    openings: run.count(movement => movement.kind(breaker.limits) == :opening),
+    closings: run.count(movement => movement.kind(breaker.limits) == :closing),
+    lines: run.flat_map(movement => movement.lines()).sorted(),
+  }
+}
+
+// The last moment at which another movement would carry on the reclosing sequence that this one
+// is in. It's none if nothing can.
+fn deadline_after(movement: Movement, limits: Limits) -> Moment? {
+  match movement.kind(limits) {
+    :opening => movement.end + limits.reclose_wait
+    :closing => movement.end + limits.reclaim
+    :flicker | :first_status | :unseen_change | :under_way | :unclear => none
+  }
+}
+
+fn carries_on_sequence(run: [Movement], next: Movement, limits: Limits) -> Bool {
+  require run.size > 0
+
+  if run[0].kind(limits) != :opening { return false }
+  deadline_after(run[run.size - 1], limits) is some(deadline) and next.start() <= deadline
+}
+
+fn sequence_outcome(run: [Movement], limits: Limits, log_end: Moment) -> Outcome {
+  require run.size > 0
+
+  last = run[run.size - 1]
+  is_alone = run.size == 1
+  if is_alone and last.kind(limits) == :unseen_change { return :unseen_change }
+  if run.any(movement => movement.is_slow(limits)) { return :unknown }
+  if last.kind(limits) == :under_way { return :unfinished }
+
+  deadline = deadline_after(last, limits) else return :unknown
+  is_open = last.kind(limits) == :opening
+  if is_alone and not is_open { return :closed }
+  if log_end < deadline { return :unfinished }
+  if not is_open { :reclosed } else if is_alone { :no_reclose } else { :lockout }
+}
+
+fn sequence_episodes(breaker: Breaker, moves: [Movement], log_end: Moment) -> List<Episode> {
+  var episodes = List<Episode>(), first = 0
+  for at in 0..moves.size {
+    run = moves[first..at + 1]
+    if moves.get(at + 1) is some(next) and carries_on_sequence(run, next, breaker.limits) {
+      continue
+    }
+
+    episodes.push(summarize(breaker, run, sequence_outcome(run, breaker.limits, log_end)))
+    first = at + 1
+  }
+
+  episodes
+}
+
+fn chatter_outcome(spell: [Movement], limits: Limits) -> Outcome {
+  if spell.sum(flicker => flicker.changes.size) >= limits.chatter_changes { return :chatter }
+  if spell.any(flicker => flicker.is_slow(limits)) { :unknown } else { :flicker }
+}
+
+fn chatter_episodes(breaker: Breaker, flickers: [Movement]) -> List<Episode> {
+  var episodes = List<Episode>(), first = 0
+  for at, flicker in flickers {
+    if flickers.get(at + 1) is some(next)
+        and next.start() - flicker.end <= breaker.limits.chatter_gap {
+      continue
+    }
+
+    spell = flickers[first..at + 1]
+    episodes.push(summarize(breaker, spell, chatter_outcome(spell, breaker.limits)))
+    first = at + 1
+  }
+
+  episodes
+}
+
+pub fn find_episodes(
+  breaker: Breaker,
+  movements: [Movement],
+  log_end: Moment,
+  edit leftovers: List<Leftover>,
+) -> List<Episode> {
+  // Flickers are grouped apart from the rest, so that chatter can neither hold a reclosing sequence
+  // open nor be lost inside one.
+  var flickers = List<Movement>(), moves = List<Movement>()
+  for movement in movements {
+    match movement.kind(breaker.limits) {
+      :flicker => flickers.push(movement)
+      :first_status => for line in movement.lines() {
+        leftovers.push(Leftover { line, reason: :first_status })
+      }
+      :opening | :closing | :unseen_change | :under_way | :unclear => moves.push(movement)
+    }
+  }
+
+  sequence_episodes(breaker, moves, log_end) + chatter_episodes(breaker, flickers)
+}

@@ -1,0 +1,102 @@
+import ./fixtures { at, north_limits, readings_of }
+import ./movements { find_movements }
+
+// North settles in 10 ms, travels in 100 ms, recloses within 20 s and reclaims in a minute. It
+// chatters at 6 changes, with pauses of up to 1 s.
+fn episodes_of(script: Str, end_ms: Int) -> List<Episode> {
+  breaker = Breaker { name: "North", limits: north_limits() }
+  var leftovers = List<Leftover>()
+  movements = find_movements(readings_of(script), breaker.limits, at(end_ms))
+  find_episodes(breaker, movements, at(end_ms), edit leftovers)
+}
+
+fn outcomes(script: Str, end_ms: Int = 1_000_000) -> List<Outcome> {
+  episodes_of(script, end_ms).map(episode => episode.outcome)
+}
+
+// Each of these is over 40 ms after it begins.
+fn opens(ms: Int) -> Text { "{ms} A OFF; {ms + 40} B ON;" }
+fn closes(ms: Int) -> Text { "{ms} B OFF; {ms + 40} A ON;" }
+fn blinks(ms: Int) -> Text { "{ms} A OFF; {ms + 40} A ON;" }
+
+test "a reclosure at the second attempt is one episode" {
+  expect episodes_of(opens(0) + closes(500) + opens(600) + closes(9000), 1_000_000) == [
+    Episode {
+      breaker: "North",
+      start: at(0),
+      end: at(9040),
+      outcome: :reclosed,
+      position: :closed,
+      openings: 2,
+      closings: 2,
+      lines: [1, 2, 3, 4, 5, 6, 7, 8],
+    },
+  ]
+}
+
+test "an attempt has to begin within the wait" {
+  expect outcomes(opens(0) + closes(20_040)) == [:reclosed]
+  expect outcomes(opens(0) + closes(20_041)) == [:no_reclose, :closed]
+}
+
+test "an opening within the reclaim time undoes the attempt" {
+  expect outcomes(opens(0) + closes(500) + opens(60_540)) == [:lockout]
+  expect outcomes(opens(0) + closes(500) + opens(60_541)) == [:reclosed, :no_reclose]
+}
+
+test "a closing that no opening led to doesn't begin a sequence" {
+  expect outcomes(closes(0) + opens(100)) == [:closed, :no_reclose]
+}
+
+test "no verdict is given before its time is up" {
+  (script, due_ms, verdict) = each(
+    (opens(0), 20_040, Outcome.no_reclose),
+    (opens(0) + closes(500), 60_540, Outcome.reclosed),
+    (opens(0) + closes(500) + opens(600), 20_640, Outcome.lockout),
+  )
+  expect outcomes(script, due_ms - 1) == [:unfinished]
+  expect outcomes(script, due_ms) == [verdict]
+}
+
+test "a breaker that's caught between positions is moving, and then unknown until the log's end" {
+  script = opens(0) + "500 B OFF"
+  expect episodes_of(script, 600).map(e => (e.outcome, e.position, e.end))
+    == [(Outcome.unfinished, Position.moving, at(600))]
+  expect episodes_of(script, 601).map(e => (e.outcome, e.position, e.end))
+    == [(Outcome.unknown, Position.unknown, at(601))]
+}
+
+test "a slow operation is counted, but makes the outcome unknown" {
+  expect outcomes("0 A OFF; 100 B ON;" + closes(500)) == [:reclosed]
+  expect episodes_of("0 A OFF; 101 B ON;" + closes(500), 1_000_000)
+      .map(e => (e.outcome, e.position, e.openings))
+    == [(Outcome.unknown, Position.closed, 1)]
+}
+
+test "doubt before the verdict makes the outcome unknown" {
+  doubt = each("9000 A ON BAD; 9001 A ON STATUS", "9000 A OFF STATUS; 9000 B ON STATUS")
+  expect outcomes(opens(0) + closes(500) + doubt) == [:unknown]
+}
+
+test "a change while the link was down is reported, and isn't an operation" {
+  script = closes(0) + "5000 A ON BAD; 90000 A OFF STATUS; 90000 B ON STATUS"
+  expect episodes_of(script, 1_000_000).map(e => (e.outcome, e.position, e.openings))
+    == [(Outcome.closed, Position.closed, 0), (Outcome.unseen_change, Position.open, 0)]
+}
+
+test "chatter takes enough changes, close enough together" {
+  expect outcomes(blinks(0) + blinks(100)) == [:flicker]
+  expect outcomes(blinks(0) + blinks(100) + blinks(1140)) == [:chatter]
+  expect outcomes(blinks(0) + blinks(100) + blinks(1141)) == [:flicker, :flicker]
+}
+
+test "a flicker that outlasts the travel time is unknown, unless it's part of chatter" {
+  expect outcomes("0 A OFF; 101 A ON") == [:unknown]
+  expect outcomes("0 A OFF; 101 A ON;" + blinks(200) + blinks(300)) == [:chatter]
+}
+
+test "chatter neither hides a reclosure nor holds it open" {
+  chatter = blinks(60_000) + blinks(60_500) + blinks(61_000)
+  expect outcomes(opens(0) + closes(500) + chatter + opens(61_500))
+    == [:reclosed, :no_reclose, :chatter]
+}
