@@ -1,5 +1,6 @@
 // What the tests of several modules share.
 import ./breakers { Limits, Table }
+import ./condense { Condensed, condense }
 import ./event_log
 import ./readings { Reading }
 
@@ -42,3 +43,7 @@ pub fn readings_of(script: Str) -> List<Reading> {
 }
 
 pub fn north_limits() -> Limits { Table.parse(table_text).breakers[0].limits }
+
+pub fn condensed(log: [Text]) -> Condensed {
+  condense(Table.parse(table_text), log.map(line => copy line.bytes))
+}

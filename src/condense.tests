@@ -1,0 +1,47 @@
+import ./episodes { Outcome }
+import ./fixtures { condensed, log_of }
+import ./leftovers { Reason }
+
+fn outline(result: Condensed) -> List<(Text, Outcome, List<Int>)> {
+  result.episodes.map(episode => (episode.breaker, episode.outcome, episode.lines))
+}
+
+test "an empty log has nothing in it" {
+  expect condensed([]) == Condensed { episodes: [], leftovers: [] }
+}
+
+test "breakers are followed apart, each by its own limits" {
+  script = "0 SA OFF; 1 A OFF; 40 SB ON; 41 B ON; 9000 B OFF; 9000 SB OFF; 9040 SA ON; 9040 A ON"
+  expect outline(condensed(log_of("{script}; 99000 OTHER ON"))) == [
+    ("South", :no_reclose, [1, 3]),
+    ("North", :reclosed, [2, 4, 5, 8]),
+    ("South", :closed, [6, 7]),
+  ]
+}
+
+test "lines are taken in order of time, and the latest ends the log" {
+  expect outline(condensed(log_of("99000 OTHER ON; 540 A ON; 40 B ON; 500 B OFF; 0 A OFF")))
+    == [("North", :reclosed, [2, 3, 4, 5])]
+}
+
+test "a trip that's replayed after a reconnection is counted once" {
+  trip = "0 A OFF; 40 B ON; 500 B OFF; 540 A ON"
+  result = condensed(log_of("{trip}; {trip}; 99000 A ON STATUS; 99000 B OFF STATUS"))
+  expect outline(result) == [("North", :reclosed, [1, 2, 3, 4])]
+  expect result.leftovers == [5, 6, 7, 8, 9, 10].map(line => Leftover { line, reason: :repeat })
+}
+
+test "each leftover has its reason" {
+  script = "0 A ON STATUS; 0 B OFF STATUS; 5 A ON; 6 OTHER ON; 7 OPEN ON"
+  result = condensed(log_of(script) + [" ", "LINK RESTORED"])
+  expect result.episodes == []
+  expect result.leftovers.map(leftover => leftover.reason) == [
+    Reason.first_status,
+    :first_status,
+    :repeat,
+    :unlisted_contact,
+    :unused_command,
+    :blank,
+    :malformed,
+  ]
+}
