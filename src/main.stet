@@ -1,22 +1,50 @@
-// Condenses a substation's log of contact changes into breaker operations.
+// The command: it reads the table and the log, and prints the report.
 import cli
 import io
-import ./event_log
+import system
+import ./breakers { InvalidTable, Table }
+import ./condense { Condensed, condense }
+import ./report
 
-// Lists the lines of a log that aren't in its format.
-data Options { log: cli.FileOrDash? }
+// Condenses a substation's log of contact changes into one record for each episode.
+data Options {
+  table: cli.File,       // the CSV file of breakers, their contacts and their timing limits
+  log: cli.FileOrDash?,  // the event log, or else standard input
+}
 
-Options is cli.Cli { log as "LOG" }
+Options is cli.Cli { table as "TABLE", log as "LOG" }
+
+const exit_malformed_lines = 1
+const exit_bad_input = 2
+const exit_lost_output = 3
+
+fn read_and_condense(options: Options) -> Condensed {
+  table = Table.parse(io.read_text(options.table.path()))
+  var lines = List<List<u8>>()
+  io.reader_or_stdin(options.log?.path()).each_line(line => lines.push(line))
+  condense(table, lines)
+}
+
+fn complain(exit_code: u8, message: Str) -> u8 {
+  io.report(exit_code, "condense: {system.unquoted_line(message)}")
+}
 
 fn main() -> u8 {
   options = cli.read<Options>("condense") catch e { return cli.report(e) }
-  var number = 0
-  io.reader_or_stdin(options.log?.path()).each_line(line => {
-    number += 1
-    if event_log.parse_line(line) is none { Console.print("line {number} is malformed") }
-  }) catch e {
-    return io.report(2, "condense: {e}")
+  condensed = read_and_condense(options) catch e {
+    return match e {
+      InvalidTable(invalid) => complain(exit_bad_input, "in the table: {invalid.message}")
+      io.Error(reason) => complain(exit_bad_input, "{reason}")
+    }
   }
 
-  0
+  io.with_stdout(add => add(report.as_tables(condensed))) catch e {
+    return complain(exit_lost_output, "the output is incomplete: {e}")
+  }
+
+  // A line that couldn't be read may have been a change, so the report mustn't look complete.
+  malformed = condensed.leftovers.filter(leftover => leftover.reason == :malformed)
+  first = malformed.first() else return 0
+  count = malformed.size.with_noun("malformed line", "malformed lines")
+  complain(exit_malformed_lines, "{count}, starting at line {first.line}")
 }

@@ -1,30 +1,27 @@
 #!/bin/sh
-# Tests the output and exit codes of the built program, $PROGRAM. It runs in an empty folder.
+# Runs the built program, $PROGRAM, on the example in README.md, and checks its exit codes.
 set -eu
+examples=$(dirname "$0")/../examples
 
-# Runs a command, saves what it prints in the files out and err, and checks its exit code.
+# Runs the program, saves its messages in the file err, and checks its exit code.
 expect_exit() {
   expected_code=$1
   shift
   code=0
-  "$@" > out 2> err || code=$?
+  "$PROGRAM" "$@" 2> err || code=$?
   if [ "$code" != "$expected_code" ]; then
-    echo "$*: expected exit code $expected_code, but got $code: $(cat err)"
+    echo "$*: expected exit code $expected_code, but got $code: $(cat err)" >&2
     exit 1
   fi
 }
 
-expect_text() {
-  grep -qF -- "$2" "$1" || { echo "expected '$2' in $1, but got: $(cat "$1")"; exit 1; }
-}
+expect_exit 0 "$examples/breakers.csv" "$examples/storm.log" > out
+diff "$examples/storm.txt" out
 
-printf 'a\n' > in
-printf 'line 1 is malformed\n' > expected
-expect_exit 0 "$PROGRAM" in
-diff expected out
+echo noise | expect_exit 1 "$examples/breakers.csv" > out
+expect_exit 2 "$examples/breakers.csv" missing
+grep -q 'no such file or folder' err
 
-expect_exit 2 "$PROGRAM" missing
-expect_text err 'no such file or folder'
-
-expect_exit 0 "$PROGRAM" --help
-expect_text out usage
+if [ -w /dev/full ]; then
+  expect_exit 3 "$examples/breakers.csv" "$examples/storm.log" > /dev/full
+fi

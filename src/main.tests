@@ -1,0 +1,66 @@
+// These tests run the real main on a simulated machine.
+import server/scenarios { CommandResult, run_command, write_file }
+import ./fixtures { log_of, table_text }
+
+fn log_text() -> Text {
+  log_of("0 A OFF; 40 B ON; 45 B ON STATUS; 500 B OFF; 540 A ON; 99000 X ON").join("\n")
+}
+
+const expected = """
+  START                    BREAKER  OUTCOME   SECONDS  OPENINGS  CLOSINGS  POSITION  LINES
+  1970-01-01 00:00:00.000  North    reclosed    0.540         1         1  closed    1-2,4-5
+
+  LEFTOVER          COUNT  LINES
+  unlisted_contact      1  6
+  repeat                1  3
+
+  """
+
+fn with_tool(scene: fn()) {
+  scenarios.run(main, autostart: false, files: [("table", table_text), ("log", log_text())], scene)
+}
+
+test "the log comes from a file or from standard input" with scenarios {
+  with_tool(() => {
+    expect run_command("table log") == CommandResult { stdout: expected }
+    expect run_command("table", input: log_text()) == CommandResult { stdout: expected }
+    expect run_command("table -", input: log_text()) == CommandResult { stdout: expected }
+  })
+}
+
+test "files saved on Windows read the same" with scenarios {
+  with_tool(() => {
+    write_file("table", "\u{feff}{table_text.replace("\n", "\r\n")}\r\n")
+    write_file("log", "\u{feff}{log_text().replace("\n", "\r\n")}\r\n")
+    expect run_command("table log") == CommandResult { stdout: expected }
+  })
+}
+
+test "an empty log says so" with scenarios {
+  with_tool(() => {
+    expect run_command("table") == CommandResult { stdout: "No episodes.\n\nNo leftovers.\n" }
+  })
+}
+
+test "malformed lines are listed, and the run exits with 1" with scenarios {
+  with_tool(() => {
+    expect run_command("table", input: concat(["\nnoise\n", [0xff, 0]])) == CommandResult {
+      exit_code: 1,
+      stdout: "No episodes.\n\nLEFTOVER   COUNT  LINES\nmalformed      2  2-3\nblank          1  1\n",
+      stderr: "condense: 2 malformed lines, starting at line 2\n",
+    }
+  })
+}
+
+test "a missing file or a bad table exits with 2, and prints no report" with scenarios {
+  with_tool(() => {
+    expect run_command("table x")
+      == CommandResult { exit_code: 2, stderr: "condense: \"x\": no such file or folder\n" }
+
+    write_file("table", table_text.replace("South", "North"))
+    expect run_command("table log") == CommandResult {
+      exit_code: 2,
+      stderr: "condense: in the table: breaker North: it's listed twice\n",
+    }
+  })
+}

@@ -1,0 +1,66 @@
+// Writes out a condensed log.
+import unicode
+import ./condense { Condensed }
+import ./episodes { Episode }
+import ./event_log { format_time }
+import ./leftovers { Leftover, Reason }
+
+type Seconds = Decimal(3)
+
+fn duration(episode: Episode) -> Seconds { Seconds.units((episode.end - episode.start).ms()) }
+
+// Writes rising line numbers as "1-4,9".
+fn line_ranges(lines: [Int]) -> Text {
+  var ranges = List<Text>(), first = 0
+  for at, line in lines {
+    if lines.get(at + 1) == line + 1 { continue }
+    ranges.push(if first == at { "{line}" } else { "{lines[first]}-{line}" })
+    first = at + 1
+  }
+
+  ranges.join(",")
+}
+
+fn episode_table(episodes: [Episode]) -> Text {
+  if episodes.is_empty() { return "No episodes.\n" }
+
+  var rows: List<List<Text>> = [
+    ["START", "BREAKER", "OUTCOME", "SECONDS", "OPENINGS", "CLOSINGS", "POSITION", "LINES"],
+  ]
+  for episode in episodes {
+    rows.push([
+      format_time(episode.start),
+      episode.breaker,
+      episode.outcome.name,
+      "{duration(episode)}",
+      "{episode.openings}",
+      "{episode.closings}",
+      episode.position.name,
+      line_ranges(episode.lines),
+    ])
+  }
+
+  unicode.format_table(rows, [:left, :left, :left, :right, :right, :right])
+}
+
+fn leftover_table(leftovers: [Leftover]) -> Text {
+  if leftovers.is_empty() { return "No leftovers.\n" }
+
+  var rows: List<List<Text>> = [["LEFTOVER", "COUNT", "LINES"]]
+  for reason in Reason.all {
+    lines = leftovers.filter(leftover => leftover.reason == reason).map(leftover => leftover.line)
+    if not lines.is_empty() { rows.push([reason.name, "{lines.size}", line_ranges(lines)]) }
+  }
+
+  unicode.format_table(rows, [:left, :right])
+}
+
+pub fn as_tables(condensed: Condensed) -> Text {
+  "{episode_table(condensed.episodes)}\n{leftover_table(condensed.leftovers)}"
+}
+
+test line_ranges {
+  [7]                => "7"
+  [1, 2, 3, 4, 9]    => "1-4,9"
+  [1, 3, 5, 6, 8, 9] => "1,3,5-6,8-9"
+}
