@@ -54,16 +54,16 @@ fn breaker_episodes(
   // Lines that were held up arrive late. The sort is stable, so ties keep the log's order.
   news = drop_repeats(readings.sorted_by(reading => reading.time), edit leftovers)
 
-  var changes = List<Reading>()
+  var changes = List<Reading>(), commands = List<Reading>()
   for reading in news {
     match reading.role {
       :a | :b => changes.push(reading)
-      :open_command | :close_command =>
-        leftovers.push(Leftover { line: reading.line, reason: :unused_command })
+      :open_command | :close_command => commands.push(reading)
     }
   }
 
-  find_episodes(breaker, find_movements(changes, breaker.limits, log_end), log_end, edit leftovers)
+  movements = find_movements(changes, breaker.limits, log_end)
+  find_episodes(breaker, movements, commands, log_end, edit leftovers)
 }
 
 pub fn condense(table: Table, lines: [List<u8>]) -> Condensed {

@@ -1,13 +1,18 @@
 // Groups a breaker's movements into episodes, and decides how each one ended.
 import ./breakers { Breaker, Limits }
+import ./commands { match_commands }
 import ./leftovers { Leftover }
 import ./movements { Movement, Position }
+import ./readings { Reading }
 
 pub type Outcome =
-  | reclosed    // It opened, closed by itself and stayed closed.
-  | lockout     // It tried to close, opened again and stayed open.
-  | no_reclose  // It opened and stayed open, with no attempt to close.
-  | closed      // It closed, but not as an automatic attempt.
+  | reclosed     // It opened, closed by itself and stayed closed.
+  | lockout      // It tried to close, opened again and stayed open.
+  | no_reclose   // It opened and stayed open, with no attempt to close.
+  | interrupted  // An operator switched it before the sequence was over.
+  | planned_open
+  | planned_close
+  | closed  // It closed with no command, and not as an automatic attempt.
   | chatter
   | flicker        // A contact changed and came back, too few times to be chatter.
   | unseen_change  // It was found in the other position.
@@ -54,11 +59,13 @@ fn deadline_after(movement: Movement, limits: Limits) -> Moment? {
 fn carries_on_sequence(run: [Movement], next: Movement, limits: Limits) -> Bool {
   require run.size > 0
 
-  if run[0].kind(limits) != :opening { return false }
+  is_trip = run[0].kind(limits) == :opening and run[0].command is none
+  if not is_trip or next.command is not none { return false }
   deadline_after(run[run.size - 1], limits) is some(deadline) and next.start() <= deadline
 }
 
-fn sequence_outcome(run: [Movement], limits: Limits, log_end: Moment) -> Outcome {
+// `next` is the movement that follows the run.
+fn sequence_outcome(run: [Movement], next: Movement?, limits: Limits, log_end: Moment) -> Outcome {
   require run.size > 0
 
   last = run[run.size - 1]
@@ -69,7 +76,12 @@ fn sequence_outcome(run: [Movement], limits: Limits, log_end: Moment) -> Outcome
 
   deadline = deadline_after(last, limits) else return :unknown
   is_open = last.kind(limits) == :opening
+  if last.command is not none {
+    return if is_open { :planned_open } else { :planned_close }
+  }
+
   if is_alone and not is_open { return :closed }
+  if next is some(switching) and switching.start() <= deadline { return :interrupted }
   if log_end < deadline { return :unfinished }
   if not is_open { :reclosed } else if is_alone { :no_reclose } else { :lockout }
 }
@@ -78,11 +90,10 @@ fn sequence_episodes(breaker: Breaker, moves: [Movement], log_end: Moment) -> Li
   var episodes = List<Episode>(), first = 0
   for at in 0..moves.size {
     run = moves[first..at + 1]
-    if moves.get(at + 1) is some(next) and carries_on_sequence(run, next, breaker.limits) {
-      continue
-    }
+    next = moves.get(at + 1)
+    if next is some(movement) and carries_on_sequence(run, movement, breaker.limits) { continue }
 
-    episodes.push(summarize(breaker, run, sequence_outcome(run, breaker.limits, log_end)))
+    episodes.push(summarize(breaker, run, sequence_outcome(run, next, breaker.limits, log_end)))
     first = at + 1
   }
 
@@ -113,6 +124,7 @@ fn chatter_episodes(breaker: Breaker, flickers: [Movement]) -> List<Episode> {
 pub fn find_episodes(
   breaker: Breaker,
   movements: [Movement],
+  commands: [Reading],
   log_end: Moment,
   edit leftovers: List<Leftover>,
 ) -> List<Episode> {
@@ -129,5 +141,6 @@ pub fn find_episodes(
     }
   }
 
+  match_commands(edit moves, commands, breaker.limits, edit leftovers)
   sequence_episodes(breaker, moves, log_end) + chatter_episodes(breaker, flickers)
 }

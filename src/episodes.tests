@@ -1,4 +1,4 @@
-import ./fixtures { at, north_limits, readings_of }
+import ./fixtures { at, blinks, closes, north_limits, opens, readings_of }
 import ./movements { find_movements }
 
 // North settles in 10 ms, travels in 100 ms, recloses within 20 s and reclaims in a minute. It
@@ -7,17 +7,12 @@ fn episodes_of(script: Str, end_ms: Int) -> List<Episode> {
   breaker = Breaker { name: "North", limits: north_limits() }
   var leftovers = List<Leftover>()
   movements = find_movements(readings_of(script), breaker.limits, at(end_ms))
-  find_episodes(breaker, movements, at(end_ms), edit leftovers)
+  find_episodes(breaker, movements, [], at(end_ms), edit leftovers)
 }
 
 fn outcomes(script: Str, end_ms: Int = 1_000_000) -> List<Outcome> {
   episodes_of(script, end_ms).map(episode => episode.outcome)
 }
-
-// Each of these is over 40 ms after it begins.
-fn opens(ms: Int) -> Text { "{ms} A OFF; {ms + 40} B ON;" }
-fn closes(ms: Int) -> Text { "{ms} B OFF; {ms + 40} A ON;" }
-fn blinks(ms: Int) -> Text { "{ms} A OFF; {ms + 40} A ON;" }
 
 test "a reclosure at the second attempt is one episode" {
   expect episodes_of(opens(0) + closes(500) + opens(600) + closes(9000), 1_000_000) == [

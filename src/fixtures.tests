@@ -47,3 +47,8 @@ pub fn north_limits() -> Limits { Table.parse(table_text).breakers[0].limits }
 pub fn condensed(log: [Text]) -> Condensed {
   condense(Table.parse(table_text), log.map(line => copy line.bytes))
 }
+
+// Each of these scripts for North is over 40 ms after it begins.
+pub fn opens(ms: Int) -> Text { "{ms} A OFF; {ms + 40} B ON;" }
+pub fn closes(ms: Int) -> Text { "{ms} B OFF; {ms + 40} A ON;" }
+pub fn blinks(ms: Int) -> Text { "{ms} A OFF; {ms + 40} A ON;" }

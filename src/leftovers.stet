@@ -6,7 +6,8 @@ pub type Reason =
   | unlisted_contact  // The table doesn't have its contact.
   | repeat            // It says nothing new.
   | first_status      // It only gives the position that the breaker started in.
-  | unused_command    // It's about a command's contact, and no operation answered it.
+  | unused_command    // No operation answered this command.
+  | idle_command      // A command's contact went off, or only reported its state.
 
 // Lines are numbered from 1.
 pub data Leftover { line: Int, reason: Reason }

@@ -31,11 +31,20 @@ pub type Kind =
 pub type Changes = List<Reading> where it.size > 0
 
 // The changes from leaving one settled position to reaching the next, or else to the log's end.
-pub data Movement { before: Contacts, after: Contacts, changes: Changes, end: Moment }
+pub data Movement {
+  before: Contacts,
+  after: Contacts,
+  changes: Changes,
+  end: Moment,
+  command: Reading? = none,  // the operator's command that it answers
+}
 
 pub fn Movement.start(self) -> Moment { @changes[0].time }
 
-pub fn Movement.lines(self) -> List<Int> { @changes.map(change => change.line) }
+pub fn Movement.lines(self) -> List<Int> {
+  lines = @changes.map(change => change.line)
+  if @command is some(command) { lines + [command.line] } else { lines }
+}
 
 pub fn Movement.is_slow(self, limits: Limits) -> Bool { @end - @start() > limits.travel }
 

@@ -1,0 +1,61 @@
+import ./condense { Condensed }
+import ./episodes { Outcome }
+import ./fixtures { blinks, closes, condensed, log_of, opens }
+import ./leftovers { Reason }
+
+// North has 2 s to answer a command. The last line lets every other limit run out.
+fn run(script: Str) -> Condensed { condensed(log_of("{script}; 999000 OTHER ON")) }
+
+fn outcomes(script: Str) -> List<Outcome> { run(script).episodes.map(episode => episode.outcome) }
+
+test "a planned operation's episode has its command" {
+  result = run("0 OPEN ON; {opens(100)} 300 OPEN OFF; 5000 CLOSE ON; {closes(5100)}")
+  expect result.episodes.map(episode => (episode.outcome, episode.lines))
+    == [(Outcome.planned_open, [1, 2, 3]), (Outcome.planned_close, [5, 6, 7])]
+  expect result.leftovers[0] == Leftover { line: 4, reason: :idle_command }
+}
+
+test "the breaker has to start moving within the wait, and not before the command" {
+  expect outcomes("1000 OPEN ON; {opens(each(1000, 3000))}") == [:planned_open]
+  expect outcomes("1000 OPEN ON; {opens(each(999, 3001))}") == [:no_reclose]
+}
+
+test "only a good line that turns the right contact on is a command" {
+  line = each("OPEN ON STATUS", "OPEN ON BAD", "OPEN OFF", "CLOSE ON")
+  expect outcomes("0 {line}; {opens(100)}") == [:no_reclose]
+}
+
+test "a command that's repeated after a reconnection isn't given again" {
+  expect outcomes("0 OPEN ON; 9000 OPEN ON; {opens(9100)}") == [:no_reclose]
+}
+
+test "a command doesn't outlive the next movement" {
+  expect outcomes("0 CLOSE ON; {opens(100)} {closes(600)}") == [:reclosed]
+  expect outcomes("0 OPEN ON; {opens(100)} {closes(600)} {opens(900)}")
+    == [:planned_open, :closed, :no_reclose]
+}
+
+test "only the latest command counts" {
+  result = run("0 OPEN ON; 10 OPEN OFF; 20 OPEN ON; {opens(100)}")
+  expect result.episodes.map(episode => episode.lines) == [[3, 4, 5]]
+  expect result.leftovers[0].reason == Reason.unused_command
+  expect outcomes("0 OPEN ON; 20 CLOSE ON; {opens(100)}") == [:no_reclose]
+}
+
+test "a flicker doesn't use up a command" {
+  expect outcomes("0 OPEN ON; {blinks(100)} {opens(500)}") == [:flicker, :planned_open]
+}
+
+test "an operator's closing is never an automatic attempt" {
+  expect outcomes("{opens(0)} 20000 CLOSE ON; {closes(20_040)}") == [:interrupted, :planned_close]
+  expect outcomes("{opens(0)} 20000 CLOSE ON; {closes(20_041)}") == [:no_reclose, :planned_close]
+}
+
+test "an operator's opening is never a lockout" {
+  expect outcomes("{opens(0)} {closes(500)} 9000 OPEN ON; {opens(9100)}")
+    == [:interrupted, :planned_open]
+}
+
+test "a fault just after a planned closing is an episode of its own" {
+  expect outcomes("0 CLOSE ON; {closes(100)} {opens(200)}") == [:planned_close, :no_reclose]
+}
