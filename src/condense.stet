@@ -12,7 +12,7 @@ pub data Condensed { episodes: List<Episode>, leftovers: List<Leftover> }
 // `by_breaker` is in the table's order. `latest` is the latest time on any line.
 data SortedLog { by_breaker: List<List<Reading>>, leftovers: List<Leftover>, latest: Moment? }
 
-fn sort_by_breaker(table: Table, lines: [List<u8>]) -> SortedLog {
+fn sort_by_breaker(table: Table, lines: [List<u8>], until: Moment?) -> SortedLog {
   var by_breaker = List.filled(table.breakers.size, List<Reading>())
   var leftovers = List<Leftover>(), latest: Moment? = none
 
@@ -24,6 +24,11 @@ fn sort_by_breaker(table: Table, lines: [List<u8>]) -> SortedLog {
         reason: if text.trim().is_empty() { :blank } else { :malformed },
       })
 
+      continue
+    }
+
+    if until is some(end) and entry.time > end {
+      leftovers.push(Leftover { line, reason: :after_end })
       continue
     }
 
@@ -66,10 +71,11 @@ fn breaker_episodes(
   find_episodes(breaker, movements, commands, log_end, edit leftovers)
 }
 
-pub fn condense(table: Table, lines: [List<u8>]) -> Condensed {
-  log = sort_by_breaker(table, lines)
+// The log is taken to be complete up to `until`, or else up to the latest time in it.
+pub fn condense(table: Table, lines: [List<u8>], until: Moment?) -> Condensed {
+  log = sort_by_breaker(table, lines, until)
   var episodes = List<Episode>(), leftovers = log.leftovers
-  if log.latest is some(log_end) {
+  if (until else log.latest) is some(log_end) {
     for index, readings in log.by_breaker {
       episodes.append(breaker_episodes(table.breakers[index], readings, log_end, edit leftovers))
     }

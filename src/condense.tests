@@ -1,5 +1,5 @@
 import ./episodes { Outcome }
-import ./fixtures { condensed, log_of }
+import ./fixtures { at, closes, condensed, log_of, opens }
 import ./leftovers { Reason }
 
 fn outline(result: Condensed) -> List<(Text, Outcome, List<Int>)> {
@@ -44,4 +44,16 @@ test "each leftover has its reason" {
     :blank,
     :malformed,
   ]
+}
+
+test "a later end lets a verdict be given" {
+  log = log_of(opens(0) + closes(500))
+  expect outline(condensed(log)) == [("North", :unfinished, [1, 2, 3, 4])]
+  expect outline(condensed(log, at(60_540))) == [("North", :reclosed, [1, 2, 3, 4])]
+}
+
+test "an earlier end sets the later lines aside" {
+  result = condensed(log_of(opens(0) + closes(500)), at(500))
+  expect outline(result) == [("North", :unfinished, [1, 2, 3])]
+  expect result.leftovers == [Leftover { line: 4, reason: :after_end }]
 }

@@ -3,6 +3,7 @@
 pub type Reason =
   | malformed  // It isn't in the log's format.
   | blank
+  | after_end         // It's later than the time that the user gave for the log's end.
   | unlisted_contact  // The table doesn't have its contact.
   | repeat            // It says nothing new.
   | first_status      // It only gives the position that the breaker started in.

@@ -4,15 +4,30 @@ import io
 import system
 import ./breakers { InvalidTable, Table }
 import ./condense { Condensed, condense }
+import ./event_log
 import ./report
+
+// A time as the log writes it.
+data LogTime { moment: Moment }
+
+LogTime is Shown {
+  fn text(self) -> Text { event_log.format_time(@moment) }
+}
+
+LogTime is FromText {
+  misfit = "must be a time such as '2027-01-08 06:00'"
+
+  fn read(text: Str) -> LogTime? { LogTime { moment: try event_log.parse_time(text) } }
+}
 
 // Condenses a substation's log of contact changes into one record for each episode.
 data Options {
   table: cli.File,       // the CSV file of breakers, their contacts and their timing limits
   log: cli.FileOrDash?,  // the event log, or else standard input
+  until: LogTime?,       // when the log ends, such as '2027-01-08 06:00', or else its latest time
 }
 
-Options is cli.Cli { table as "TABLE", log as "LOG" }
+Options is cli.Cli { table as "TABLE", log as "LOG", until as "--until TIME" }
 
 const exit_malformed_lines = 1
 const exit_bad_input = 2
@@ -22,7 +37,7 @@ fn read_and_condense(options: Options) -> Condensed {
   table = Table.parse(io.read_text(options.table.path()))
   var lines = List<List<u8>>()
   io.reader_or_stdin(options.log?.path()).each_line(line => lines.push(line))
-  condense(table, lines)
+  condense(table, lines, options.until?.moment)
 }
 
 fn complain(exit_code: u8, message: Str) -> u8 {

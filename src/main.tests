@@ -64,3 +64,11 @@ test "a missing file or a bad table exits with 2, and prints no report" with sce
     }
   })
 }
+
+test "--until takes a time as the log writes it, or a shorter one" with scenarios {
+  with_tool(() => {
+    expect run_command("table log --until '1970-01-01 00:02'") == CommandResult { stdout: expected }
+    expect run_command("table log --until '1970-01-01 00:01:00.539'").stdout.contains("unfinished")
+    expect run_command("table log --until noon").exit_code == 2
+  })
+}
