@@ -25,6 +25,7 @@ data Options {
   table: cli.File,       // the CSV file of breakers, their contacts and their timing limits
   log: cli.FileOrDash?,  // the event log, or else standard input
   until: LogTime?,       // when the log ends, such as '2027-01-08 06:00', or else its latest time
+  json: Bool,            // print a line of JSON for each episode and each leftover
 }
 
 Options is cli.Cli { table as "TABLE", log as "LOG", until as "--until TIME" }
@@ -53,7 +54,8 @@ fn main() -> u8 {
     }
   }
 
-  io.with_stdout(add => add(report.as_tables(condensed))) catch e {
+  output = if options.json { report.as_json_lines(condensed) } else { report.as_tables(condensed) }
+  io.with_stdout(add => add(output)) catch e {
     return complain(exit_lost_output, "the output is incomplete: {e}")
   }
 

@@ -72,3 +72,15 @@ test "--until takes a time as the log writes it, or a shorter one" with scenario
     expect run_command("table log --until noon").exit_code == 2
   })
 }
+
+test "--json prints a record on each line" with scenarios {
+  episode = `{"record":"episode","breaker":"North","start":"1970-01-01 00:00:00.000",`
+    + `"end":"1970-01-01 00:00:00.540","seconds":0.540,"outcome":"reclosed",`
+    + `"position":"closed","openings":1,"closings":1,"lines":[1,2,4,5]}`
+  repeat = `{"record":"leftover","line":3,"reason":"repeat"}`
+  unlisted = `{"record":"leftover","line":6,"reason":"unlisted_contact"}`
+  with_tool(() => {
+    expect run_command("table log --json")
+      == CommandResult { stdout: "{episode}\n{repeat}\n{unlisted}\n" }
+  })
+}

@@ -1,4 +1,5 @@
 // Writes out a condensed log.
+import json { Json }
 import unicode
 import ./condense { Condensed }
 import ./episodes { Episode }
@@ -57,6 +58,48 @@ fn leftover_table(leftovers: [Leftover]) -> Text {
 
 pub fn as_tables(condensed: Condensed) -> Text {
   "{episode_table(condensed.episodes)}\n{leftover_table(condensed.leftovers)}"
+}
+
+data EpisodeRecord is Json {
+  record: Text = "episode",
+  breaker: Text,
+  start: Text,
+  end: Text,
+  seconds: Seconds,
+  outcome: Text,
+  position: Text,
+  openings: Int,
+  closings: Int,
+  lines: List<Int>,
+}
+
+data LeftoverRecord is Json { record: Text = "leftover", line: Int, reason: Text }
+
+// One JSON object on each line: first the episodes, and then the leftovers.
+pub fn as_json_lines(condensed: Condensed) -> Text {
+  var output = ""
+  for episode in condensed.episodes {
+    record = EpisodeRecord {
+      breaker: episode.breaker,
+      start: format_time(episode.start),
+      end: format_time(episode.end),
+      seconds: duration(episode),
+      outcome: episode.outcome.name,
+      position: episode.position.name,
+      openings: episode.openings,
+      closings: episode.closings,
+      lines: episode.lines,
+    }
+
+    output.add("{json.encode(record)}\n")
+  }
+
+  for leftover in condensed.leftovers {
+    record = LeftoverRecord { line: leftover.line, reason: leftover.reason.name }
+    output.add("{json.encode(record)}\n")
+  }
+
+  output
 }
 
 test line_ranges {
