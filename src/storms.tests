@@ -1,0 +1,234 @@
+// Generated logs. Some are written from a story whose outcomes are known, and some are noise, of
+// which the rules still have to hold.
+import random
+import ./condense { Condensed }
+import ./episodes { Outcome }
+import ./fixtures { at, condensed, log_of }
+import ./movements { Position }
+
+type Attempts = Int where 1 <= it <= 4
+
+// Each of these begins and ends with North closed.
+type Incident =
+  | passing_fault(Attempts)
+  | lasting_fault(Attempts)
+  | maintenance
+  | loose_contact(is_a: Bool)
+  | stuck_contact
+  | reconnection
+
+// An episode's outcome, openings, closings and duration.
+type Verdict = (Outcome, Int, Int, Duration)
+
+type Story { rng: random.Rng, now: Int = 0, script: Text = "", verdicts: List<Verdict> = [] }
+
+// Writes a line after a pause of `least` to `most` milliseconds.
+fn Story.write(edit self, least: Int, most: Int, line: Str) {
+  @now += least + @rng.below(most - least + 1)
+  @script.add("{@now} {line};")
+}
+
+// Moves the breaker after such a pause, perhaps with a bounce, and returns when it began to move.
+fn Story.operate(edit self, least: Int, most: Int, is_opening: Bool) -> Int {
+  (breaks, makes) = if is_opening { ("A", "B") } else { ("B", "A") }
+  @write(least, most, "{breaks} OFF")
+  start = @now
+  @write(0, 80, "{makes} ON")
+  if @rng.below(2) == 0 {
+    @write(1, 9, "{makes} OFF")
+    @write(1, 9, "{makes} ON")
+  }
+
+  start
+}
+
+fn Story.conclude(edit self, outcome: Outcome, openings: Int, closings: Int, start: Int) {
+  @verdicts.push((outcome, openings, closings, Duration.from_ms(@now - start)))
+}
+
+fn Story.switch(edit self, is_opening: Bool) {
+  command = if is_opening { "OPEN" } else { "CLOSE" }
+  @write(21_000, 90_000, "{command} ON")
+  start = @operate(0, 2000, is_opening)
+  outcome: Outcome = if is_opening { :planned_open } else { :planned_close }
+  @conclude(outcome, Int(is_opening), Int(not is_opening), start)
+  @write(1, 500, "{command} OFF")
+}
+
+fn Story.fault(edit self, attempts: Int, lasts: Bool) {
+  start = @operate(1, 1000, true)
+  for attempt in 1..=attempts {
+    _ = @operate(10, 20_000, false)
+    if lasts or attempt < attempts { _ = @operate(10, 60_000, true) }
+  }
+
+  @conclude(if lasts { :lockout } else { :reclosed }, attempts + Int(lasts), attempts, start)
+}
+
+fn Story.tell(edit self, incident: Incident) {
+  @now += 61_000
+  match incident {
+    :passing_fault(attempts) => @fault(attempts, false)
+    :lasting_fault(attempts) => {
+      @fault(attempts, true)
+      @switch(false)
+    }
+    :maintenance => {
+      @switch(true)
+      @switch(false)
+    }
+    :loose_contact(is_a) => {
+      (away, back) = if is_a { ("A OFF", "A ON") } else { ("B ON", "B OFF") }
+      start = @now
+      @write(0, 0, away)
+      for change in 1..6 + 2 * @rng.below(20) {
+        @write(
+          1,
+          if @rng.below(2) == 0 { 12 } else { 1000 },
+          if change % 2 == 1 { back } else { away },
+        )
+      }
+
+      @conclude(:chatter, 0, 0, start)
+    }
+    :stuck_contact => {
+      start = @now
+      @write(0, 0, "A OFF")
+      @write(101, 900_000, "A ON")
+      @conclude(:unknown, 0, 0, start)
+    }
+    :reconnection => for line in ["A ON STATUS", "B OFF STATUS", "A ON", "B OFF"] {
+      @write(0, 50, line)
+    }
+  }
+}
+
+test "a storm's story is told back" (incidents: List<Incident>, seed: u32) {
+  var story = Story { rng: random.new(seed), script: "0 A ON STATUS; 0 B OFF STATUS;" }
+  for incident in incidents { story.tell(incident) }
+
+  result = condensed(log_of(story.script), at(story.now + 60_000))
+  expect result.episodes.map(e => (e.outcome, e.openings, e.closings, e.end - e.start))
+    == story.verdicts
+}
+
+// Noise pauses for about as long as each of North's limits, and mostly has good changes of A and B.
+const pauses = [1, 9, 10, 40, 40, 40, 100, 101, 1000, 2000, 20_000, 20_001, 60_000, 60_001]
+const contacts = ["A", "B", "A", "B", "A", "B", "OPEN", "CLOSE"]
+
+data Step { ms: Int, contact: Text, is_on: Bool, mark: Text }
+
+fn noise(seed: u32, allow_ties: Bool) -> List<Step> {
+  var rng = random.new(seed), steps = List<Step>(), ms = 0, on = Set.of(["A"])
+  for _ in 0..rng.below(80) {
+    if not allow_ties or rng.below(4) > 0 { ms += pauses[rng.below(pauses.size)] }
+    contact = contacts[rng.below(contacts.size)]
+    is_on = on.has(contact) == (rng.below(10) == 0)
+    if is_on { on.add(contact) } else { _ = on.swap_remove(contact) }
+    mark = match rng.below(20) {
+      0 => "BAD"
+      1 => "STATUS"
+      else => "GOOD"
+    }
+
+    steps.push(Step { ms, contact, is_on, mark })
+  }
+
+  steps
+}
+
+fn condense_steps(steps: [Step]) -> Condensed {
+  lines = steps.map(s => "{s.ms} {s.contact} {if s.is_on { "ON" } else { "OFF" }} {s.mark}")
+  condensed(log_of(lines.join(";")))
+}
+
+test "every line is accounted for once" (seed: u32) {
+  steps = noise(seed, true)
+  result = condense_steps(steps)
+  lines = result.episodes.flat_map(e => e.lines) + result.leftovers.map(leftover => leftover.line)
+  expect lines.sorted() == List.filled_by(steps.size, index => index + 1)
+}
+
+test "replaying the log from any line changes no episode" (seed: u32, skip: u8, as_status: Bool) {
+  steps = noise(seed, true)
+  replay = steps[Int(skip) % (steps.size + 1)..].map(step => if as_status and step.mark == "GOOD" {
+    Step { ..step, mark: "STATUS" }
+  } else {
+    step
+  })
+
+  expect condense_steps(steps + replay).episodes == condense_steps(steps).episodes
+}
+
+test "status lines alone make no operation" (seed: u32) {
+  steps = noise(seed, true).map(step => Step { ..step, mark: "STATUS" })
+  expect condense_steps(steps).episodes.all(e => e.openings + e.closings == 0)
+}
+
+test "one contact alone makes no operation" (seed: u32, other_is_on: Bool) {
+  other = Step { ms: 0, contact: "B", is_on: other_is_on, mark: "STATUS" }
+  steps = noise(seed, true).filter(step => step.contact != "B")
+  expect condense_steps([other] + steps).episodes.all(e => e.openings + e.closings == 0)
+}
+
+test "the order in which lines arrive changes no verdict" (seed: u32) {
+  steps = noise(seed, false)
+  var shuffled = copy steps, rng = random.new(seed)
+  rng.shuffle(edit shuffled)
+  expect condense_steps(shuffled).episodes.map(e => (e.start, e.end, e.outcome, e.position))
+    == condense_steps(steps).episodes.map(e => (e.start, e.end, e.outcome, e.position))
+}
+
+// What the log says of a contact at a time, or none if that can't be trusted.
+fn state_at(steps: [Step], contact: Str, time: Moment) -> Bool? {
+  own = steps.filter(step => step.contact == contact)
+  if own.last_where(step => at(step.ms) <= time) is some(last) {
+    return if last.mark == "BAD" { none } else { last.is_on }
+  }
+
+  first = try own.first()
+  if first.mark == "GOOD" { not first.is_on } else { none }
+}
+
+fn position_at(steps: [Step], time: Moment) -> Position? {
+  (a, b) = (try state_at(steps, "A", time), try state_at(steps, "B", time))
+  if a == b { none } else if a { :closed } else { :open }
+}
+
+test "an episode's position is what the contacts say at its end" (seed: u32) {
+  steps = noise(seed, false)
+  for episode in condense_steps(steps).episodes {
+    match position_at(steps, episode.end) {
+      some(position) => expect episode.position == position
+      none => expect episode.position is :moving | :unknown
+    }
+  }
+}
+
+test "a log that ends with the contacts agreeing says so" (seed: u32) {
+  steps = noise(seed, false)
+  end = at((steps.last() else return).ms)
+  if state_at(steps, "A", end) is some(a) and state_at(steps, "B", end) == a {
+    expect condense_steps(steps).episodes
+      .any(e => e.end == end and e.position is :moving | :unknown)
+  }
+}
+
+// Says whether the breaker rested in that position, for long enough to settle, within the span.
+fn rested(steps: [Step], position: Position, start: Moment, span: Duration) -> Bool {
+  steps.any(step => {
+    time = at(step.ms)
+    start < time <= start + span
+      and List.filled_by(10, ms => time + ms * 1ms).all(t => position_at(steps, t) == position)
+  })
+}
+
+test "a reclosure stayed closed, and a lockout stayed open" (seed: u32) {
+  steps = noise(seed, false)
+  for episode in condense_steps(steps).episodes {
+    if episode.outcome == :reclosed { expect not rested(steps, :open, episode.end, 1m) }
+    if episode.outcome is :lockout | :no_reclose {
+      expect not rested(steps, :closed, episode.end, 20s)
+    }
+  }
+}

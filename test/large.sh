@@ -1,0 +1,52 @@
+#!/bin/sh
+# Runs the built program, $PROGRAM, on logs that are far larger than a storm's.
+set -eu
+
+awk 'BEGIN {
+  print "breaker,a_contact,b_contact,settle,travel,reclose_wait,reclaim,command_wait,chatter_gap,chatter_changes"
+  for (n = 0; n < 1000; n++) printf "CB%d,A%d,B%d,10ms,100ms,20s,1m,2s,1s,6\n", n, n, n
+}' > table
+
+line='function line(ms, contact, state) {
+  printf "2027-01-08 %02d:%02d:%02d.%03d %-20s %-3s GOOD\n",
+    ms / 3600000, ms / 60000 % 60, ms / 1000 % 60, ms % 1000, contact, state
+}'
+
+# Condenses standard input, and checks that it has so many episodes, all with this outcome.
+expect_episodes() {
+  "$PROGRAM" table --json --until '2027-01-09 00:00' > out
+  if [ "$(grep -c "\"outcome\":\"$2\"" out)" -ne "$1" ] || [ "$(wc -l < out)" -ne "$1" ]; then
+    echo "expected $1 records of $2, but got: $(head -c 500 out)"
+    exit 1
+  fi
+}
+
+# A million lines: each breaker recloses 250 times.
+awk "$line"' BEGIN {
+  for (t = 0; t < 250 * 120000; t += 120000) for (n = 0; n < 1000; n++) {
+    line(t, "A" n, "OFF"); line(t + 40, "B" n, "ON")
+    line(t + 500, "B" n, "OFF"); line(t + 540, "A" n, "ON")
+  }
+}' | expect_episodes 250000 reclosed
+
+# One episode of 200,000 lines, of each kind that has no bound.
+for pause in 1 20; do
+  awk -v pause=$pause "$line"' BEGIN {
+    for (i = 0; i < 200000; i++) line(i * pause, "A0", i % 2 ? "ON" : "OFF")
+  }' | expect_episodes 1 chatter
+done
+
+awk "$line"' BEGIN {
+  for (t = 0; t < 50000 * 1000; t += 1000) {
+    line(t, "A0", "OFF"); line(t + 40, "B0", "ON"); line(t + 500, "B0", "OFF"); line(t + 540, "A0", "ON")
+  }
+}' | expect_episodes 1 reclosed
+
+# The first opening bounces 100,000 times, and 20,000 attempts follow it.
+awk "$line"' BEGIN {
+  line(0, "A0", "OFF")
+  for (t = 1; t <= 100001; t++) line(t, "B0", t % 2 ? "ON" : "OFF")
+  for (t = 101000; t < 20101000; t += 1000) {
+    line(t, "B0", "OFF"); line(t + 40, "A0", "ON"); line(t + 500, "A0", "OFF"); line(t + 540, "B0", "ON")
+  }
+}' | expect_episodes 1 unknown
