@@ -14,7 +14,7 @@ table asks_for(role: Role, kind: Kind) -> Bool {
 fn is_command(reading: Reading) -> Bool { reading.is_on and reading.quality == :good }
 
 fn answers(movement: Movement, command: Reading, limits: Limits) -> Bool {
-  asks_for(command.role, movement.kind(limits))
+  asks_for(command.role, movement.kind)
     and 0s <= movement.start() - command.time <= limits.command_wait
 }
 

@@ -39,9 +39,9 @@ fn summarize(breaker: Breaker, run: [Movement], outcome: Outcome) -> Episode {
     start: run[0].start(),
     end: last.end,
     outcome,
-    position: last.position(breaker.limits),
-    openings: run.count(movement => movement.kind(breaker.limits) == :opening),
-    closings: run.count(movement => movement.kind(breaker.limits) == :closing),
+    position: last.position,
+    openings: run.count(movement => movement.kind == :opening),
+    closings: run.count(movement => movement.kind == :closing),
     lines: run.flat_map(movement => movement.lines()).sorted(),
   }
 }
@@ -49,7 +49,7 @@ fn summarize(breaker: Breaker, run: [Movement], outcome: Outcome) -> Episode {
 // The last moment at which another movement would carry on the reclosing sequence that this one
 // is in. It's none if nothing can.
 fn deadline_after(movement: Movement, limits: Limits) -> Moment? {
-  match movement.kind(limits) {
+  match movement.kind {
     :opening => movement.end + limits.reclose_wait
     :closing => movement.end + limits.reclaim
     :flicker | :first_status | :unseen_change | :under_way | :unclear => none
@@ -59,7 +59,7 @@ fn deadline_after(movement: Movement, limits: Limits) -> Moment? {
 fn carries_on_sequence(run: [Movement], next: Movement, limits: Limits) -> Bool {
   require run.size > 0
 
-  is_trip = run[0].kind(limits) == :opening and run[0].command is none
+  is_trip = run[0].kind == :opening and run[0].command is none
   if not is_trip or next.command is not none { return false }
   deadline_after(run[run.size - 1], limits) is some(deadline) and next.start() <= deadline
 }
@@ -70,12 +70,12 @@ fn sequence_outcome(run: [Movement], next: Movement?, limits: Limits, log_end: M
 
   last = run[run.size - 1]
   is_alone = run.size == 1
-  if is_alone and last.kind(limits) == :unseen_change { return :unseen_change }
-  if run.any(movement => movement.is_slow(limits)) { return :unknown }
-  if last.kind(limits) == :under_way { return :unfinished }
+  if is_alone and last.kind == :unseen_change { return :unseen_change }
+  if run.any(movement => movement.is_slow) { return :unknown }
+  if last.kind == :under_way { return :unfinished }
 
   deadline = deadline_after(last, limits) else return :unknown
-  is_open = last.kind(limits) == :opening
+  is_open = last.kind == :opening
   if last.command is not none {
     return if is_open { :planned_open } else { :planned_close }
   }
@@ -102,7 +102,7 @@ fn sequence_episodes(breaker: Breaker, moves: [Movement], log_end: Moment) -> Li
 
 fn chatter_outcome(spell: [Movement], limits: Limits) -> Outcome {
   if spell.sum(flicker => flicker.changes.size) >= limits.chatter_changes { return :chatter }
-  if spell.any(flicker => flicker.is_slow(limits)) { :unknown } else { :flicker }
+  if spell.any(flicker => flicker.is_slow) { :unknown } else { :flicker }
 }
 
 fn chatter_episodes(breaker: Breaker, flickers: [Movement]) -> List<Episode> {
@@ -132,7 +132,7 @@ pub fn find_episodes(
   // open nor be lost inside one.
   var flickers = List<Movement>(), moves = List<Movement>()
   for movement in movements {
-    match movement.kind(breaker.limits) {
+    match movement.kind {
       :flicker => flickers.push(movement)
       :first_status => for line in movement.lines() {
         leftovers.push(Leftover { line, reason: :first_status })

@@ -4,7 +4,7 @@ import ./readings { Level, Reading }
 
 pub type Position = open | closed | moving | unknown
 
-pub data Contacts { a: Level, b: Level }
+data Contacts { a: Level, b: Level }
 
 // The breaker is at rest only if its contacts are both trusted and disagree.
 table position_at_rest(a: Level, b: Level) -> Position? {
@@ -31,27 +31,14 @@ pub type Kind =
 pub type Changes = List<Reading> where it.size > 0
 
 // The changes from leaving one settled position to reaching the next, or else to the log's end.
-pub data Movement {
-  before: Contacts,
-  after: Contacts,
-  changes: Changes,
-  end: Moment,
-  command: Reading? = none,  // the operator's command that it answers
-}
+data Span { before: Contacts, after: Contacts, changes: Changes, end: Moment }
 
-pub fn Movement.start(self) -> Moment { @changes[0].time }
+fn Span.is_slow(self, limits: Limits) -> Bool { @end - @changes[0].time > limits.travel }
 
-pub fn Movement.lines(self) -> List<Int> {
-  lines = @changes.map(change => change.line)
-  if @command is some(command) { lines + [command.line] } else { lines }
-}
+fn Span.was_seen(self) -> Bool { @changes.all(change => change.quality == :good) }
 
-pub fn Movement.is_slow(self, limits: Limits) -> Bool { @end - @start() > limits.travel }
-
-fn Movement.was_seen(self) -> Bool { @changes.all(change => change.quality == :good) }
-
-// Where the breaker is at the movement's end.
-pub fn Movement.position(self, limits: Limits) -> Position {
+// Where the breaker is at the span's end.
+fn Span.position(self, limits: Limits) -> Position {
   if @after.at_rest() is some(position) { return position }
   if @after.agree() and @was_seen() and not @is_slow(limits) { :moving } else { :unknown }
 }
@@ -65,8 +52,8 @@ fn longest_pause(changes: [Reading]) -> Duration {
   longest
 }
 
-// Says whether a movement that came back to where it began can be put down to its contacts alone.
-fn Movement.is_flicker(self, limits: Limits) -> Bool {
+// Says whether a span that came back to where it began can be put down to its contacts alone.
+fn Span.is_flicker(self, limits: Limits) -> Bool {
   if longest_pause(@changes) > max(limits.travel, limits.chatter_gap) { return false }
 
   // If both changed and one of them held, the other's chatter may be hiding a real operation.
@@ -77,7 +64,7 @@ fn Movement.is_flicker(self, limits: Limits) -> Bool {
     or max(longest_pause(of_a), longest_pause(of_b)) < limits.settle
 }
 
-fn Movement.is_first_status(self) -> Bool {
+fn Span.is_first_status(self) -> Bool {
   @changes.size == @before.unheard_count() and @changes.all(change => change.quality == :status)
 }
 
@@ -87,7 +74,7 @@ fn can_end_movement(before: Contacts, after: Contacts) -> Bool {
   after.at_rest() is not none or (after == before and after.unheard_count() > 0)
 }
 
-pub fn Movement.kind(self, limits: Limits) -> Kind {
+fn Span.kind(self, limits: Limits) -> Kind {
   if not can_end_movement(@before, @after) {
     return if @position(limits) == :moving { :under_way } else { :unclear }
   }
@@ -102,6 +89,28 @@ pub fn Movement.kind(self, limits: Limits) -> Kind {
 
   if not @was_seen() { return :unseen_change }
   if @after.at_rest() == :open { :opening } else { :closing }
+}
+
+// A span, and what it amounts to.
+pub type Movement {
+  pub readonly changes: Changes,
+  pub readonly end: Moment,
+  pub readonly kind: Kind,
+  pub readonly position: Position,  // at its end
+  pub readonly is_slow: Bool,       // whether it took longer than the travel time
+  pub command: Reading? = none,     // the operator's command that it answers
+}
+
+fn Movement.of(take span: Span, limits: Limits) -> Movement {
+  (kind, position, is_slow) = (span.kind(limits), span.position(limits), span.is_slow(limits))
+  Movement { changes: take span.changes, end: span.end, kind, position, is_slow }
+}
+
+pub fn Movement.start(self) -> Moment { @changes[0].time }
+
+pub fn Movement.lines(self) -> List<Int> {
+  lines = @changes.map(change => change.line)
+  if @command is some(command) { lines + [command.line] } else { lines }
 }
 
 // A good line says that its contact changed, so the first one also shows how the contact started.
@@ -124,7 +133,8 @@ pub fn find_movements(changes: [Reading], limits: Limits, log_end: Moment) -> Li
     }
 
     end = if can_end { change.time } else { log_end }
-    movements.push(Movement { before, after, changes: copy changes[first..at + 1], end })
+    span = Span { before, after, changes: copy changes[first..at + 1], end }
+    movements.push(Movement.of(span, limits))
     before = after
     first = at + 1
   }

@@ -3,11 +3,8 @@ import ./fixtures { at, north_limits, readings_of }
 // Gives each movement's kind and final position, in a log that ends at 5000 ms. North settles in
 // 10 ms, travels in 100 ms, and may pause for 1 s in a spell of chatter.
 fn described(script: Str) -> Text {
-  limits = north_limits()
-  movements = find_movements(readings_of(script), limits, at(5000))
-  movements
-    .map(movement => "{movement.kind(limits).name} {movement.position(limits).name}")
-    .join(", ")
+  movements = find_movements(readings_of(script), north_limits(), at(5000))
+  movements.map(movement => "{movement.kind.name} {movement.position.name}").join(", ")
 }
 
 test "an operation takes both contacts, in either order" {

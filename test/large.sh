@@ -42,11 +42,11 @@ awk "$line"' BEGIN {
   }
 }' | expect_episodes 1 reclosed
 
-# The first opening bounces 100,000 times, and 20,000 attempts follow it.
+# The first opening bounces 400,000 times, and 80,000 attempts follow it.
 awk "$line"' BEGIN {
   line(0, "A0", "OFF")
-  for (t = 1; t <= 100001; t++) line(t, "B0", t % 2 ? "ON" : "OFF")
-  for (t = 101000; t < 20101000; t += 1000) {
+  for (t = 1; t <= 400001; t++) line(t, "B0", t % 2 ? "ON" : "OFF")
+  for (t = 401000; t < 80401000; t += 1000) {
     line(t, "B0", "OFF"); line(t + 40, "A0", "ON"); line(t + 500, "A0", "OFF"); line(t + 540, "B0", "ON")
   }
 }' | expect_episodes 1 unknown
