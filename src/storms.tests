@@ -121,8 +121,13 @@ data Step { ms: Int, contact: Text, is_on: Bool, mark: Text }
 fn noise(seed: u32, allow_ties: Bool) -> List<Step> {
   var rng = random.new(seed), steps = List<Step>(), ms = 0, on = Set.of(["A"])
   for _ in 0..rng.below(80) {
-    if not allow_ties or rng.below(4) > 0 { ms += pauses[rng.below(pauses.size)] }
-    contact = contacts[rng.below(contacts.size)]
+    // Most movements are completed in time, or hardly any log would have a clean reclosure.
+    completes = on.has("A") == on.has("B") and rng.below(4) > 0
+    pause = if completes { 40 } else { pauses[rng.below(pauses.size)] }
+    if not allow_ties or rng.below(4) > 0 { ms += pause }
+
+    other = if steps.last()?.contact == "A" { "B" } else { "A" }
+    contact = if completes { other } else { contacts[rng.below(contacts.size)] }
     is_on = on.has(contact) == (rng.below(10) == 0)
     if is_on { on.add(contact) } else { _ = on.swap_remove(contact) }
     mark = match rng.below(20) {
