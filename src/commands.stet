@@ -1,8 +1,8 @@
 // Matches an operator's commands with the operations that they asked for.
 import ./breakers { Limits, Role }
-import ./leftovers { Leftover }
-import ./movements { Kind, Movement }
-import ./readings { Reading }
+import ./leftovers { Leftover, in_leftovers }
+import ./movements { Kind, Movement, in_movements }
+import ./readings { Reading, in_readings }
 
 table asks_for(role: Role, kind: Kind) -> Bool {
   :open_command  | :opening => true
@@ -14,8 +14,28 @@ table asks_for(role: Role, kind: Kind) -> Bool {
 fn is_command(reading: Reading) -> Bool { reading.is_on and reading.quality == :good }
 
 fn answers(movement: Movement, command: Reading, limits: Limits) -> Bool {
-  asks_for(command.role, movement.kind)
+  movement.command is none
+    and asks_for(command.role, movement.kind)
     and 0s <= movement.start() - command.time <= limits.command_wait
+}
+
+// Returns the readings that give a command.
+fn given_commands(readings: [Reading], edit leftovers: List<Leftover>) -> List<Reading> {
+  claim every n: Int {
+    in_readings(result, n) + in_leftovers(leftovers, n)
+      == in_readings(readings, n) + in_leftovers(old leftovers, n)
+  }
+
+  var commands = List<Reading>()
+  for reading in readings {
+    if is_command(reading) {
+      commands.push(reading)
+    } else {
+      leftovers.push(Leftover { line: reading.line, reason: :idle_command })
+    }
+  }
+
+  commands
 }
 
 // Gives each movement the latest command since the one before it began, if it answers that command.
@@ -27,30 +47,28 @@ pub fn match_commands(
   limits: Limits,
   edit leftovers: List<Leftover>,
 ) {
-  var commands = List<Reading>()
-  for reading in readings {
-    if is_command(reading) {
-      commands.push(reading)
+  claim every n: Int {
+    in_movements(moves, n) + in_leftovers(leftovers, n)
+      == in_movements(old moves, n) + in_readings(readings, n) + in_leftovers(old leftovers, n)
+  }
+
+  commands = given_commands(readings, edit leftovers)
+  spec idle = leftovers
+  var next_move = 0
+  for at, command in commands {
+    invariant every n: Int {
+      in_movements(moves, n) + in_leftovers(leftovers, n)
+        == in_movements(old moves, n) + in_readings(commands[..at], n) + in_leftovers(idle, n)
+    }
+
+    while next_move < moves.size and moves[next_move].start() < command.time { next_move += 1 }
+
+    if moves.get(next_move) is some(movement)
+        and answers(movement, command, limits)
+        and not (commands.get(at + 1) is some(later) and later.time <= movement.start()) {
+      moves[next_move].command = command
     } else {
-      leftovers.push(Leftover { line: reading.line, reason: :idle_command })
+      leftovers.push(Leftover { line: command.line, reason: :unused_command })
     }
-  }
-
-  var next = 0
-  for edit movement in moves {
-    while next < commands.size and commands[next].time <= movement.start() {
-      command = commands[next]
-      next += 1
-      is_latest = next == commands.size or commands[next].time > movement.start()
-      if is_latest and answers(movement, command, limits) {
-        movement.command = command
-      } else {
-        leftovers.push(Leftover { line: command.line, reason: :unused_command })
-      }
-    }
-  }
-
-  for command in commands[next..] {
-    leftovers.push(Leftover { line: command.line, reason: :unused_command })
   }
 }

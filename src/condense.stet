@@ -1,20 +1,34 @@
 // Turns a whole log into episodes and leftovers.
 import ./breakers { Breaker, Table }
-import ./episodes { Episode, find_episodes }
+import ./episodes { Episode, find_episodes, in_episodes }
 import ./event_log
-import ./leftovers { Leftover }
+import ./leftovers { Leftover, in_leftovers }
 import ./movements { find_movements }
-import ./readings { Reading, drop_repeats }
+import ./readings { Reading, drop_repeats, in_readings }
 
 // Episodes are in order of their start, and leftovers in order of their line.
 pub data Condensed { episodes: List<Episode>, leftovers: List<Leftover> }
 
 // `by_breaker` is in the table's order. `latest` is the latest time on any line.
-data SortedLog { by_breaker: List<List<Reading>>, leftovers: List<Leftover>, latest: Moment? }
+data SortedLog { by_breaker: List<List<Reading>>, latest: Moment? }
 
-fn sort_by_breaker(table: Table, lines: [List<u8>], until: Moment?) -> SortedLog {
+fn sort_by_breaker(
+  table: Table,
+  lines: [List<u8>],
+  until: Moment?,
+  edit leftovers: List<Leftover>,
+) -> SortedLog {
+  claim every n: Int {
+    result.by_breaker.sum(readings => in_readings(readings, n)) + in_leftovers(leftovers, n)
+      == Int(1 <= n <= lines.size) + in_leftovers(old leftovers, n)
+  }
+
+  claim if result.latest is none {
+    every readings in result.by_breaker { readings.is_empty() }
+  }
+
   var by_breaker = List.filled(table.breakers.size, List<Reading>())
-  var leftovers = List<Leftover>(), latest: Moment? = none
+  var latest: Moment? = none
 
   for index, text in lines {
     line = index + 1
@@ -47,7 +61,7 @@ fn sort_by_breaker(table: Table, lines: [List<u8>], until: Moment?) -> SortedLog
     })
   }
 
-  SortedLog { by_breaker, leftovers, latest }
+  SortedLog { by_breaker, latest }
 }
 
 fn breaker_episodes(
@@ -56,11 +70,22 @@ fn breaker_episodes(
   log_end: Moment,
   edit leftovers: List<Leftover>,
 ) -> List<Episode> {
+  claim every n: Int {
+    in_episodes(result, n) + in_leftovers(leftovers, n)
+      == in_readings(readings, n) + in_leftovers(old leftovers, n)
+  }
+
   // Lines that were held up arrive late. The sort is stable, so ties keep the log's order.
-  news = drop_repeats(readings.sorted_by(reading => reading.time), edit leftovers)
+  in_order = readings.sorted_by(reading => reading.time)
+  prove every n: Int { in_readings(in_order, n) == in_readings(readings, n) }
+  news = drop_repeats(in_order, edit leftovers)
 
   var changes = List<Reading>(), commands = List<Reading>()
-  for reading in news {
+  for at, reading in news {
+    invariant every n: Int {
+      in_readings(changes, n) + in_readings(commands, n) == in_readings(news[..at], n)
+    }
+
     match reading.role {
       :a | :b => changes.push(reading)
       :open_command | :close_command => commands.push(reading)
@@ -73,12 +98,27 @@ fn breaker_episodes(
 
 // The log is taken to be complete up to `until`, or else up to the latest time in it.
 pub fn condense(table: Table, lines: [List<u8>], until: Moment?) -> Condensed {
-  log = sort_by_breaker(table, lines, until)
-  var episodes = List<Episode>(), leftovers = log.leftovers
+  // Every line of the log is listed exactly once, and no other number is listed.
+  claim every n: Int {
+    in_episodes(result.episodes, n) + in_leftovers(result.leftovers, n) == Int(1 <= n <= lines.size)
+  }
+
+  var episodes = List<Episode>(), leftovers = List<Leftover>()
+  log = sort_by_breaker(table, lines, until, edit leftovers)
+  spec unassigned = leftovers
   if (until else log.latest) is some(log_end) {
     for index, readings in log.by_breaker {
+      invariant every n: Int {
+        in_episodes(episodes, n) + in_leftovers(leftovers, n)
+          == log.by_breaker[..index].sum(done => in_readings(done, n)) + in_leftovers(unassigned, n)
+      }
+
       episodes.append(breaker_episodes(table.breakers[index], readings, log_end, edit leftovers))
     }
+  }
+
+  prove every n: Int {
+    in_episodes(episodes, n) + in_leftovers(leftovers, n) == Int(1 <= n <= lines.size)
   }
 
   episodes.sort_by(episode => episode.start)

@@ -1,9 +1,9 @@
 // Groups a breaker's movements into episodes, and decides how each one ended.
 import ./breakers { Breaker, Limits }
 import ./commands { match_commands }
-import ./leftovers { Leftover }
-import ./movements { Movement, Position }
-import ./readings { Reading }
+import ./leftovers { Leftover, in_leftovers, set_aside }
+import ./movements { Movement, Position, in_movements }
+import ./readings { Reading, in_readings }
 
 pub type Outcome =
   | reclosed     // It opened, closed by itself and stayed closed.
@@ -30,8 +30,14 @@ pub data Episode {
   lines: List<Int>,
 }
 
+// How many times these episodes list the line numbered n.
+pub spec fn in_episodes(episodes: [Episode], n: Int) -> Int {
+  episodes.sum(episode => episode.lines.count_of(n))
+}
+
 fn summarize(breaker: Breaker, run: [Movement], outcome: Outcome) -> Episode {
   require run.size > 0
+  claim every n: Int { result.lines.count_of(n) == in_movements(run, n) }
 
   last = run[run.size - 1]
   Episode {
@@ -87,8 +93,13 @@ fn sequence_outcome(run: [Movement], next: Movement?, limits: Limits, log_end: M
 }
 
 fn sequence_episodes(breaker: Breaker, moves: [Movement], log_end: Moment) -> List<Episode> {
+  claim every n: Int { in_episodes(result, n) == in_movements(moves, n) }
+
   var episodes = List<Episode>(), first = 0
   for at in 0..moves.size {
+    invariant 0 <= first <= at and (at < moves.size or first == at)
+    invariant every n: Int { in_episodes(episodes, n) == in_movements(moves[..first], n) }
+
     run = moves[first..at + 1]
     next = moves.get(at + 1)
     if next is some(movement) and carries_on_sequence(run, movement, breaker.limits) { continue }
@@ -106,8 +117,15 @@ fn chatter_outcome(spell: [Movement], limits: Limits) -> Outcome {
 }
 
 fn chatter_episodes(breaker: Breaker, flickers: [Movement]) -> List<Episode> {
+  claim every n: Int { in_episodes(result, n) == in_movements(flickers, n) }
+
   var episodes = List<Episode>(), first = 0
   for at, flicker in flickers {
+    invariant 0 <= first <= at and (at < flickers.size or first == at)
+    invariant every n: Int {
+      in_episodes(episodes, n) == in_movements(flickers[..first], n)
+    }
+
     if flickers.get(at + 1) is some(next)
         and next.start() - flicker.end <= breaker.limits.chatter_gap {
       continue
@@ -128,15 +146,23 @@ pub fn find_episodes(
   log_end: Moment,
   edit leftovers: List<Leftover>,
 ) -> List<Episode> {
+  claim every n: Int {
+    in_episodes(result, n) + in_leftovers(leftovers, n)
+      == in_movements(movements, n) + in_readings(commands, n) + in_leftovers(old leftovers, n)
+  }
+
   // Flickers are grouped apart from the rest, so that chatter can neither hold a reclosing sequence
   // open nor be lost inside one.
   var flickers = List<Movement>(), moves = List<Movement>()
-  for movement in movements {
+  for at, movement in movements {
+    invariant every n: Int {
+      in_movements(flickers, n) + in_movements(moves, n) + in_leftovers(leftovers, n)
+        == in_movements(movements[..at], n) + in_leftovers(old leftovers, n)
+    }
+
     match movement.kind {
       :flicker => flickers.push(movement)
-      :first_status => for line in movement.lines() {
-        leftovers.push(Leftover { line, reason: :first_status })
-      }
+      :first_status => set_aside(movement.lines(), :first_status, edit leftovers)
       :opening | :closing | :unseen_change | :under_way | :unclear => moves.push(movement)
     }
   }

@@ -12,3 +12,16 @@ pub type Reason =
 
 // Lines are numbered from 1.
 pub data Leftover { line: Int, reason: Reason }
+
+// How many of these leftovers are the line numbered n.
+pub spec fn in_leftovers(leftovers: [Leftover], n: Int) -> Int {
+  leftovers.count(leftover => leftover.line == n)
+}
+
+pub fn set_aside(lines: [Int], reason: Reason, edit leftovers: List<Leftover>) {
+  claim every n: Int {
+    in_leftovers(leftovers, n) == in_leftovers(old leftovers, n) + lines.count_of(n)
+  }
+
+  for line in lines { leftovers.push(Leftover { line, reason }) }
+}

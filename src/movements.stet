@@ -1,6 +1,6 @@
 // Follows a breaker's two contacts from one settled position to the next.
 import ./breakers { Limits, Role }
-import ./readings { Level, Reading }
+import ./readings { Level, Reading, in_readings }
 
 pub type Position = open | closed | moving | unknown
 
@@ -108,7 +108,18 @@ fn Movement.of(take span: Span, limits: Limits) -> Movement {
 
 pub fn Movement.start(self) -> Moment { @changes[0].time }
 
+pub spec fn in_movement(movement: Movement, n: Int) -> Int {
+  in_readings(movement.changes, n) + Int(movement.command is some(command) and command.line == n)
+}
+
+// How many times these movements hold the line numbered n.
+pub spec fn in_movements(movements: [Movement], n: Int) -> Int {
+  movements.sum(movement => in_movement(movement, n))
+}
+
 pub fn Movement.lines(self) -> List<Int> {
+  claim every n: Int { result.count_of(n) == in_movement(self, n) }
+
   lines = @changes.map(change => change.line)
   if @command is some(command) { lines + [command.line] } else { lines }
 }
@@ -121,10 +132,17 @@ fn starting_level(changes: [Reading], role: Role) -> Level {
 
 // `changes` are those of one breaker's a and b contacts, in time order and without repeats.
 pub fn find_movements(changes: [Reading], limits: Limits, log_end: Moment) -> List<Movement> {
+  claim every n: Int { in_movements(result, n) == in_readings(changes, n) }
+
   var before = Contacts { a: starting_level(changes, :a), b: starting_level(changes, :b) }
   var after = before, first = 0, movements = List<Movement>()
 
   for at, change in changes {
+    invariant 0 <= first <= at and (at < changes.size or first == at)
+    invariant every n: Int {
+      in_movements(movements, n) == in_readings(changes[..first], n)
+    }
+
     if change.role == :a { after.a = change.level() } else { after.b = change.level() }
 
     can_end = can_end_movement(before, after)

@@ -1,9 +1,14 @@
 // What the log's lines say about one breaker's contacts, and which of them are news.
 import ./breakers { Role }
 import ./event_log { Quality }
-import ./leftovers { Leftover }
+import ./leftovers { Leftover, in_leftovers }
 
 pub data Reading { line: Int, time: Moment, role: Role, is_on: Bool, quality: Quality }
+
+// How many of these readings come from the line numbered n.
+pub spec fn in_readings(readings: [Reading], n: Int) -> Int {
+  readings.count(reading => reading.line == n)
+}
 
 // What's known of one contact.
 pub type Level = on | off | untrusted | unheard
@@ -14,13 +19,23 @@ pub fn Reading.level(self) -> Level {
 
 // Returns the readings that change what's known of their contact. They have to be in time order.
 pub fn drop_repeats(readings: [Reading], edit leftovers: List<Leftover>) -> List<Reading> {
+  claim every n: Int {
+    in_readings(result, n) + in_leftovers(leftovers, n)
+      == in_readings(readings, n) + in_leftovers(old leftovers, n)
+  }
+
   var changes = List<Reading>(), known = Map<Role, Level>()
 
   // A replayed line sorts beside its original. Comparing it with the known level isn't enough,
   // since the contact may have gone on and off again within that millisecond.
   var said_at = Map<(Role, Level), Moment>()
 
-  for reading in readings {
+  for at, reading in readings {
+    invariant every n: Int {
+      in_readings(changes, n) + in_leftovers(leftovers, n)
+        == in_readings(readings[..at], n) + in_leftovers(old leftovers, n)
+    }
+
     (role, level) = (reading.role, reading.level())
     if known.get(role) == level or said_at.get((role, level)) == reading.time {
       leftovers.push(Leftover { line: reading.line, reason: :repeat })
