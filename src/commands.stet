@@ -26,6 +26,8 @@ fn given_commands(readings: [Reading], edit leftovers: List<Leftover>) -> List<R
       == in_readings(readings, n) + in_leftovers(old leftovers, n)
   }
 
+  claim every command in result { command.is_on and command.quality == :good }
+
   var commands = List<Reading>()
   for reading in readings {
     if is_command(reading) {
@@ -36,6 +38,14 @@ fn given_commands(readings: [Reading], edit leftovers: List<Leftover>) -> List<R
   }
 
   commands
+}
+
+spec fn was_ordered(movement: Movement, command: Reading, limits: Limits) -> Bool {
+  command.quality == :good
+    and command.is_on
+    and (movement.kind, command.role) is (:opening, :open_command) | (:closing, :close_command)
+    and command.time <= movement.start()
+    and movement.start() - command.time <= limits.command_wait
 }
 
 // Gives each movement the latest command since the one before it began, if it answers that command.
@@ -50,6 +60,14 @@ pub fn match_commands(
   claim every n: Int {
     in_movements(moves, n) + in_leftovers(leftovers, n)
       == in_movements(old moves, n) + in_readings(readings, n) + in_leftovers(old leftovers, n)
+  }
+
+  // A movement only gains a command that was really given, for that direction, just before it.
+  claim moves.size == (old moves).size
+  claim every i, movement in moves {
+    if movement.command is some(command) and (old moves)[i].command is none {
+      was_ordered(movement, command, limits)
+    }
   }
 
   commands = given_commands(readings, edit leftovers)

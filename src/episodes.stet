@@ -70,13 +70,35 @@ fn carries_on_sequence(run: [Movement], next: Movement, limits: Limits) -> Bool 
   deadline_after(run[run.size - 1], limits) is some(deadline) and next.start() <= deadline
 }
 
+// The log goes on for that long after the movement, and the next one doesn't begin in that time.
+spec fn is_held(movement: Movement, span: Duration, next: Movement?, log_end: Moment) -> Bool {
+  movement.end + span <= log_end
+    and not (next is some(later) and later.start() <= movement.end + span)
+}
+
 // `next` is the movement that follows the run.
 fn sequence_outcome(run: [Movement], next: Movement?, limits: Limits, log_end: Moment) -> Outcome {
   require run.size > 0
 
+  spec ending = run[run.size - 1]
+  claim if result == :reclosed {
+    run[0].kind == :opening
+      and ending.position == :closed
+      and ending.command is none
+      and is_held(ending, limits.reclaim, next, log_end)
+  }
+
+  claim if result == :lockout {
+    run.any(movement => movement.kind == :closing)
+      and ending.position == :open
+      and ending.command is none
+      and is_held(ending, limits.reclose_wait, next, log_end)
+  }
+
+  claim if result is :planned_open | :planned_close { ending.command is not none }
+
   last = run[run.size - 1]
-  is_alone = run.size == 1
-  if is_alone and last.kind == :unseen_change { return :unseen_change }
+  if run.size == 1 and last.kind == :unseen_change { return :unseen_change }
   if run.any(movement => movement.is_slow) { return :unknown }
   if last.kind == :under_way { return :unfinished }
 
@@ -86,10 +108,11 @@ fn sequence_outcome(run: [Movement], next: Movement?, limits: Limits, log_end: M
     return if is_open { :planned_open } else { :planned_close }
   }
 
-  if is_alone and not is_open { return :closed }
+  if run[0].kind != :opening { return :closed }
   if next is some(switching) and switching.start() <= deadline { return :interrupted }
   if log_end < deadline { return :unfinished }
-  if not is_open { :reclosed } else if is_alone { :no_reclose } else { :lockout }
+  if not is_open { return :reclosed }
+  if run.any(movement => movement.kind == :closing) { :lockout } else { :no_reclose }
 }
 
 fn sequence_episodes(breaker: Breaker, moves: [Movement], log_end: Moment) -> List<Episode> {

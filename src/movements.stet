@@ -31,7 +31,9 @@ pub type Kind =
 pub type Changes = List<Reading> where it.size > 0
 
 // The changes from leaving one settled position to reaching the next, or else to the log's end.
-data Span { before: Contacts, after: Contacts, changes: Changes, end: Moment }
+type Span { before: Contacts, after: Contacts, changes: Changes, end: Moment }
+  claim @before.a == @after.a or @changes.any(change => change.role == :a)
+  claim @before.b == @after.b or @changes.any(change => change.role != :a)
 
 fn Span.is_slow(self, limits: Limits) -> Bool { @end - @changes[0].time > limits.travel }
 
@@ -39,6 +41,13 @@ fn Span.was_seen(self) -> Bool { @changes.all(change => change.quality == :good)
 
 // Where the breaker is at the span's end.
 fn Span.position(self, limits: Limits) -> Position {
+  claim (result == :closed) == (@after.a == :on and @after.b == :off)
+  claim (result == :open) == (@after.a == :off and @after.b == :on)
+
+  // Contacts that agree are never shown as a position, and aren't "moving" for ever.
+  claim if @after.a == @after.b { result is :moving | :unknown }
+  claim if result == :moving { @end - @changes[0].time <= limits.travel }
+
   if @after.at_rest() is some(position) { return position }
   if @after.agree() and @was_seen() and not @is_slow(limits) { :moving } else { :unknown }
 }
@@ -100,6 +109,14 @@ pub type Movement {
   pub readonly is_slow: Bool,       // whether it took longer than the travel time
   pub command: Reading? = none,     // the operator's command that it answers
 }
+  // No status line or bad line is part of an operation, and one contact can't make one alone.
+  claim if @kind is :opening | :closing {
+    @changes.all(change => change.quality == :good)
+      and @changes.any(change => change.role == :a)
+      and @changes.any(change => change.role != :a)
+  }
+  claim if @kind == :opening { @position == :open }
+  claim if @kind == :closing { @position == :closed }
 
 fn Movement.of(take span: Span, limits: Limits) -> Movement {
   (kind, position, is_slow) = (span.kind(limits), span.position(limits), span.is_slow(limits))
@@ -133,12 +150,15 @@ fn starting_level(changes: [Reading], role: Role) -> Level {
 // `changes` are those of one breaker's a and b contacts, in time order and without repeats.
 pub fn find_movements(changes: [Reading], limits: Limits, log_end: Moment) -> List<Movement> {
   claim every n: Int { in_movements(result, n) == in_readings(changes, n) }
+  claim every movement in result { movement.command is none }
 
   var before = Contacts { a: starting_level(changes, :a), b: starting_level(changes, :b) }
   var after = before, first = 0, movements = List<Movement>()
 
   for at, change in changes {
     invariant 0 <= first <= at and (at < changes.size or first == at)
+    invariant before.a == after.a or any i in first..at { changes[i].role == :a }
+    invariant before.b == after.b or any i in first..at { changes[i].role != :a }
     invariant every n: Int {
       in_movements(movements, n) == in_readings(changes[..first], n)
     }
