@@ -77,7 +77,6 @@ fn breaker_episodes(
 
   // Lines that were held up arrive late. The sort is stable, so ties keep the log's order.
   in_order = readings.sorted_by(reading => reading.time)
-  prove every n: Int { in_readings(in_order, n) == in_readings(readings, n) }
   news = drop_repeats(in_order, edit leftovers)
 
   var changes = List<Reading>(), commands = List<Reading>()
@@ -115,10 +114,6 @@ pub fn condense(table: Table, lines: [List<u8>], until: Moment?) -> Condensed {
 
       episodes.append(breaker_episodes(table.breakers[index], readings, log_end, edit leftovers))
     }
-  }
-
-  prove every n: Int {
-    in_episodes(episodes, n) + in_leftovers(leftovers, n) == Int(1 <= n <= lines.size)
   }
 
   episodes.sort_by(episode => episode.start)

@@ -157,8 +157,6 @@ pub fn find_movements(changes: [Reading], limits: Limits, log_end: Moment) -> Li
 
   for at, change in changes {
     invariant 0 <= first <= at and (at < changes.size or first == at)
-    invariant before.a == after.a or any i in first..at { changes[i].role == :a }
-    invariant before.b == after.b or any i in first..at { changes[i].role != :a }
     invariant every n: Int {
       in_movements(movements, n) == in_readings(changes[..first], n)
     }

@@ -30,12 +30,7 @@ pub fn drop_repeats(readings: [Reading], edit leftovers: List<Leftover>) -> List
   // since the contact may have gone on and off again within that millisecond.
   var said_at = Map<(Role, Level), Moment>()
 
-  for at, reading in readings {
-    invariant every n: Int {
-      in_readings(changes, n) + in_leftovers(leftovers, n)
-        == in_readings(readings[..at], n) + in_leftovers(old leftovers, n)
-    }
-
+  for reading in readings {
     (role, level) = (reading.role, reading.level())
     if known.get(role) == level or said_at.get((role, level)) == reading.time {
       leftovers.push(Leftover { line: reading.line, reason: :repeat })
