@@ -83,7 +83,9 @@ fn Table.add_contact(edit self, row: Row, name: Str, role: Role) {
 }
 
 pub fn Table.parse(text: Str) -> Table fails InvalidTable {
-  options = csv.RecordOptions { allow_missing: ["open_command", "close_command"], trim_cells: true }
+  // The columns for commands are required too, or a misspelled one would hide all planned
+  // switching.
+  options = csv.RecordOptions { trim_cells: true }
   rows = csv.decode<Row>(text, ',', options) catch e { fail InvalidTable { message: "{e}" } }
 
   var parsed = Table {}, names = Set<Text>()

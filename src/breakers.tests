@@ -27,11 +27,6 @@ test "cells may be padded" {
   expect Table.parse(table_text.replace(",", " , ")) == Table.parse(table_text)
 }
 
-test "the columns for commands may be left out" {
-  text = table_text.replace("open_command,close_command,", "").replace("OPEN,CLOSE,", "")
-  expect Table.parse(text.replace(",,,", ",")).contacts.keys() == ["A", "B", "SA", "SB"]
-}
-
 test "a mistake in the table is named" {
   (right, wrong, message) = each(
     ("South", "North", "breaker North: it's listed twice"),
@@ -48,6 +43,11 @@ test "a mistake in the table is named" {
 }
 
 test "a table that lacks a column or a cell is refused" {
-  text = each("", table_text.replace("reclaim", "reset"), table_text.replace(",6", ""))
+  text = each(
+    "",
+    table_text.replace("reclaim", "reset"),
+    table_text.replace("open_command", "open_comand"),
+    table_text.replace(",6", ""),
+  )
   expect Table.parse(text) fails InvalidTable { .. }
 }

@@ -3,8 +3,8 @@
 set -eu
 
 awk 'BEGIN {
-  print "breaker,a_contact,b_contact,settle,travel,reclose_wait,reclaim,command_wait,chatter_gap,chatter_changes"
-  for (n = 0; n < 1000; n++) printf "CB%d,A%d,B%d,10ms,100ms,20s,1m,2s,1s,6\n", n, n, n
+  print "breaker,a_contact,b_contact,open_command,close_command,settle,travel,reclose_wait,reclaim,command_wait,chatter_gap,chatter_changes"
+  for (n = 0; n < 1000; n++) printf "CB%d,A%d,B%d,,,10ms,100ms,20s,1m,2s,1s,6\n", n, n, n
 }' > table
 
 line='function line(ms, contact, state) {
