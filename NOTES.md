@@ -14,3 +14,17 @@
 4. I'm told that a breaker reclosed only if it stayed closed, and that it locked out only if it tried to close and then stayed open.
 5. A fault is never passed off as planned switching: that takes an operator's command, just before the breaker moved that way.
 6. One chattering contact never counts as an operation.
+
+## Other rules that a user would notice
+- Lines with the same time keep the log's order. A second line with the same time, contact and state is a repeat, even if the contact changed in between.
+- A contact whose first line is `GOOD` is taken to have been in the other state until then. One that the log hasn't mentioned leaves the position unknown, though the other's chatter is still reported.
+- A contact with a `BAD` line stays untrusted until its next `GOOD` or `STATUS` line. A gap in the link with no `BAD` line can't be seen, so it counts as time in which nothing happened.
+- Each wait runs from the last change of one movement to the first change of the next, and one that's exactly at its limit is within it.
+- There's no limit on the number of attempts. Any closing within `reclose_wait` that has no command is taken as one.
+- An operation that takes longer than `travel` is counted, and its sequence goes on, but the outcome is `unknown`. So is that of a sequence in which a bad line, or a status line with news, comes before the verdict.
+- Chatter and flickers get records of their own, which may overlap a reclosing sequence and don't extend it. A flicker that outlasts `travel` and isn't part of chatter is `unknown`.
+- If one contact holds a change while the other flutters too fast to settle, the episode is `unknown` and not chatter, since the breaker may have operated.
+- Only the latest command before a movement counts, and only for that movement. A command's contact has to go off before it can give another. Its line is in the episode, which still starts when the breaker moves.
+- A fault just after a planned closing starts a new episode.
+- Lines of unlisted contacts count toward the log's end, so one wrong time far in the future settles every verdict, unless `--until` is given.
+- Episodes are printed in order of their start, and those that start together in the table's order.
