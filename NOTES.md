@@ -5,6 +5,7 @@
 - **What shows that switching was planned?** Two contacts can't tell an operator's opening from a fault that isn't reclosed. So the table may name contacts for the operator's commands, and nothing is called planned without one.
 - **Is an opening with no attempt to close a lockout?** It gets an outcome of its own, `no_reclose`, since it may also be someone working the breaker by hand.
 - **How does a status line look after a reconnection?** Three kinds are recognized: a line marked `STATUS`, a line that gives the state that its contact already has, and a copy of an earlier line. An unmarked one that is its contact's first line can't be told from a change, and is taken as one.
+- **Is `OFF`, `ON`, `OFF` in one millisecond a bounce, or a replay that was cut off?** They look the same. It's taken as a bounce, so a contact always ends a millisecond as its last line says. A replay that stops partway through a millisecond is therefore taken at its word, unless the rest follows later.
 - **Which clock does the log use?** Times have no zone, and are taken to be on one clock that never steps. A log that crosses a daylight-saving change has to be in UTC.
 
 ## Rules that must always hold
@@ -16,7 +17,7 @@
 6. One chattering contact never counts as an operation.
 
 ## Other rules that a user would notice
-- Lines with the same time keep the log's order. A second line with the same time, contact and state is a repeat, even if the contact changed in between.
+- Lines with the same time keep the log's order. A second line with the same time, contact and state is a repeat, even if the contact changed in between, unless it takes the contact back to the state of its last line with that time.
 - A contact whose first line is `GOOD` is taken to have been in the other state until then. One that the log hasn't mentioned leaves the position unknown, though the other's chatter is still reported.
 - A contact with a `BAD` line stays untrusted until its next `GOOD` or `STATUS` line. A gap in the link with no `BAD` line can't be seen, so it counts as time in which nothing happened.
 - Each wait runs from the last change of one movement to the first change of the next, and one that's exactly at its limit is within it.

@@ -1,6 +1,7 @@
 import ./episodes { Outcome }
 import ./fixtures { at, closes, condensed, log_of, opens }
 import ./leftovers { Reason }
+import ./movements { Position }
 
 fn outline(result: Condensed) -> List<(Text, Outcome, List<Int>)> {
   result.episodes.map(episode => (episode.breaker, episode.outcome, episode.lines))
@@ -29,6 +30,18 @@ test "a trip that's replayed after a reconnection is counted once" {
   result = condensed(log_of("{trip}; {trip}; 99000 A ON STATUS; 99000 B OFF STATUS"))
   expect outline(result) == [("North", :reclosed, [1, 2, 3, 4])]
   expect result.leftovers == [5, 6, 7, 8, 9, 10].map(line => Leftover { line, reason: :repeat })
+}
+
+test "a contact ends a millisecond as its last line says" {
+  script = "0 A ON STATUS; 0 B OFF STATUS; 1000 A OFF; 1000 A ON; 1000 A OFF"
+  expect condensed(log_of(script), at(9000)).episodes.map(e => (e.outcome, e.position, e.lines))
+    == [(Outcome.unknown, Position.unknown, [3, 4, 5])]
+}
+
+test "an opening that bounces within a millisecond is counted" {
+  script = "0 A OFF; 0 A ON; 0 A OFF; 40 B ON; 40 B OFF; 40 B ON"
+  expect outline(condensed(log_of(script), at(99_000)))
+    == [("North", :no_reclose, [1, 2, 3, 4, 5, 6])]
 }
 
 test "each leftover has its reason" {

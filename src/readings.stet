@@ -17,6 +17,20 @@ pub fn Reading.level(self) -> Level {
   if @quality == :bad { :untrusted } else if @is_on { :on } else { :off }
 }
 
+// For each reading, the level that its contact ends that millisecond at.
+fn final_levels(readings: [Reading]) -> List<Level> {
+  var levels = readings.map(reading => reading.level()), next_of = Map<Role, Size>()
+  for at, reading in reverse readings {
+    if next_of.get(reading.role) is some(next) and readings[next].time == reading.time {
+      levels[at] = levels[next]
+    }
+
+    next_of[reading.role] = at
+  }
+
+  levels
+}
+
 // Returns the readings that change what's known of their contact. They have to be in time order.
 pub fn drop_repeats(readings: [Reading], edit leftovers: List<Leftover>) -> List<Reading> {
   claim every n: Int {
@@ -27,12 +41,15 @@ pub fn drop_repeats(readings: [Reading], edit leftovers: List<Leftover>) -> List
   var changes = List<Reading>(), known = Map<Role, Level>()
 
   // A replayed line sorts beside its original. Comparing it with the known level isn't enough,
-  // since the contact may have gone on and off again within that millisecond.
+  // since the contact may have gone on and off again within that millisecond. But a line that takes
+  // the contact to where it ends that millisecond is needed, even if it looks like a copy.
   var said_at = Map<(Role, Level), Moment>()
+  ends_at = final_levels(readings)
 
-  for reading in readings {
+  for at, reading in readings {
     (role, level) = (reading.role, reading.level())
-    if known.get(role) == level or said_at.get((role, level)) == reading.time {
+    is_copy = said_at.get((role, level)) == reading.time and level != ends_at[at]
+    if known.get(role) == level or is_copy {
       leftovers.push(Leftover { line: reading.line, reason: :repeat })
     } else {
       known[role] = level

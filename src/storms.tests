@@ -137,6 +137,12 @@ fn noise(seed: u32, allow_ties: Bool) -> List<Step> {
     }
 
     steps.push(Step { ms, contact, is_on, mark })
+
+    // The contact bounces faster than the recorder's clock ticks.
+    while allow_ties and rng.below(4) == 0 {
+      if on.has(contact) { _ = on.swap_remove(contact) } else { on.add(contact) }
+      steps.push(Step { ms, contact, is_on: on.has(contact), mark: "GOOD" })
+    }
   }
 
   steps
@@ -201,7 +207,7 @@ fn position_at(steps: [Step], time: Moment) -> Position? {
 }
 
 test "an episode's position is what the contacts say at its end" (seed: u32) {
-  steps = noise(seed, false)
+  steps = noise(seed, true)
   for episode in condense_steps(steps).episodes {
     match position_at(steps, episode.end) {
       some(position) => expect episode.position == position
@@ -211,7 +217,7 @@ test "an episode's position is what the contacts say at its end" (seed: u32) {
 }
 
 test "a log that ends with the contacts agreeing says so" (seed: u32) {
-  steps = noise(seed, false)
+  steps = noise(seed, true)
   end = at((steps.last() else return).ms)
   if state_at(steps, "A", end) is some(a) and state_at(steps, "B", end) == a {
     expect condense_steps(steps).episodes
@@ -229,7 +235,7 @@ fn rested(steps: [Step], position: Position, start: Moment, span: Duration) -> B
 }
 
 test "a reclosure stayed closed, and a lockout stayed open" (seed: u32) {
-  steps = noise(seed, false)
+  steps = noise(seed, true)
   for episode in condense_steps(steps).episodes {
     if episode.outcome == :reclosed { expect not rested(steps, :open, episode.end, 1m) }
     if episode.outcome is :lockout | :no_reclose {
