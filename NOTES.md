@@ -18,6 +18,7 @@
 
 ## Other rules that a user would notice
 - Lines with the same time keep the log's order. A second line with the same time, contact and state is a repeat, even if the contact changed in between, unless it takes the contact back to the state of its last line with that time.
+- A position that's left within the same millisecond never counts, even if `settle` is zero.
 - A contact whose first line is `GOOD` is taken to have been in the other state until then. One that the log hasn't mentioned leaves the position unknown, though the other's chatter is still reported.
 - A contact with a `BAD` line stays untrusted until its next `GOOD` or `STATUS` line. A gap in the link with no `BAD` line can't be seen, so it counts as time in which nothing happened.
 - Each wait runs from the last change of one movement to the first change of the next, and one that's exactly at its limit is within it.

@@ -147,6 +147,9 @@ fn starting_level(changes: [Reading], role: Role) -> Level {
   if first.quality != :good { :unheard } else if first.is_on { :off } else { :on }
 }
 
+// A position that's left within the same millisecond was never held, even if `settle` is zero.
+fn has_settled(pause: Duration, limits: Limits) -> Bool { pause > 0s and pause >= limits.settle }
+
 // `changes` are those of one breaker's a and b contacts, in time order and without repeats.
 pub fn find_movements(changes: [Reading], limits: Limits, log_end: Moment) -> List<Movement> {
   claim every n: Int { in_movements(result, n) == in_readings(changes, n) }
@@ -165,7 +168,7 @@ pub fn find_movements(changes: [Reading], limits: Limits, log_end: Moment) -> Li
 
     can_end = can_end_movement(before, after)
     if changes.get(at + 1) is some(next) {
-      if not can_end or next.time - change.time < limits.settle { continue }
+      if not can_end or not has_settled(next.time - change.time, limits) { continue }
     }
 
     end = if can_end { change.time } else { log_end }

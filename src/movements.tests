@@ -17,6 +17,13 @@ test "a bounce is part of its operation until the position has settled" {
   expect described("0 A OFF; 40 B ON; 50 B OFF; 52 B ON") == "opening open, flicker open"
 }
 
+test "a position that's left in the same millisecond doesn't count, even with no time to settle" {
+  limits = Limits { ..north_limits(), settle: 0s }
+  readings = readings_of("0 B OFF STATUS; 900 A OFF; 900 A ON; 900 A OFF")
+  expect find_movements(readings, limits, at(5000)).map(movement => movement.position)
+    == [Position.closed, :unknown]
+}
+
 test "contacts that agree are moving for the travel time, and then unknown" {
   expect described("0 B OFF STATUS; 0 A ON STATUS; 4900 {each("A OFF", "B ON")}")
     == "first_status closed, under_way moving"
