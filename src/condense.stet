@@ -5,6 +5,7 @@ import ./event_log
 import ./leftovers { Leftover, in_leftovers }
 import ./movements { find_movements }
 import ./readings { Reading, drop_repeats, in_readings }
+import ./timeline { contact_lines, contact_lines_keep_levels, contact_lines_keep_order }
 
 // Episodes are in order of their start, and leftovers in order of their line.
 pub data Condensed { episodes: List<Episode>, leftovers: List<Leftover> }
@@ -21,6 +22,12 @@ fn sort_by_breaker(
   claim every n: Int {
     result.by_breaker.sum(readings => in_readings(readings, n)) + in_leftovers(leftovers, n)
       == Int(1 <= n <= lines.size) + in_leftovers(old leftovers, n)
+  }
+
+  claim every readings in result.by_breaker {
+    every reading in readings {
+      (until else result.latest) is some(log_end) and reading.time <= log_end
+    }
   }
 
   claim if result.latest is none {
@@ -70,6 +77,7 @@ fn breaker_episodes(
   log_end: Moment,
   edit leftovers: List<Leftover>,
 ) -> List<Episode> {
+  proved require every reading in readings { reading.time <= log_end }
   claim every n: Int {
     in_episodes(result, n) + in_leftovers(leftovers, n)
       == in_readings(readings, n) + in_leftovers(old leftovers, n)
@@ -85,13 +93,18 @@ fn breaker_episodes(
       in_readings(changes, n) + in_readings(commands, n) == in_readings(news[..at], n)
     }
 
+    invariant changes == contact_lines(news[..at])
+
     match reading.role {
       :a | :b => changes.push(reading)
       :open_command | :close_command => commands.push(reading)
     }
   }
 
-  movements = find_movements(changes, breaker.limits, log_end)
+  proof contact_lines_keep_order(news)
+  proof contact_lines_keep_levels(news, :a)
+  proof contact_lines_keep_levels(news, :b)
+  movements = find_movements(changes, breaker.limits, log_end, proof_only(in_order))
   find_episodes(breaker, movements, commands, log_end, edit leftovers)
 }
 

@@ -6,7 +6,8 @@ import ./movements { find_movements }
 fn episodes_of(script: Str, end_ms: Int) -> List<Episode> {
   breaker = Breaker { name: "North", limits: north_limits() }
   var leftovers = List<Leftover>()
-  movements = find_movements(readings_of(script), breaker.limits, at(end_ms))
+  readings = readings_of(script)
+  movements = find_movements(readings, breaker.limits, at(end_ms), proof_only(readings))
   find_episodes(breaker, movements, [], at(end_ms), edit leftovers)
 }
 

@@ -1,6 +1,12 @@
 // Follows a breaker's two contacts from one settled position to the next.
+part proofs/movements
+
 import ./breakers { Limits, Role }
 import ./readings { Level, Reading, in_readings }
+import ./timeline {
+  are_changes_of, contacts_agree, is_position_at, last_level, level_at, level_at_first,
+  level_by_end, level_by_prefix,
+}
 
 pub type Position = open | closed | moving | unknown
 
@@ -150,18 +156,42 @@ fn starting_level(changes: [Reading], role: Role) -> Level {
 // A position that's left within the same millisecond was never held, even if `settle` is zero.
 fn has_settled(pause: Duration, limits: Limits) -> Bool { pause > 0s and pause >= limits.settle }
 
-// `changes` are those of one breaker's a and b contacts, in time order and without repeats.
-pub fn find_movements(changes: [Reading], limits: Limits, log_end: Moment) -> List<Movement> {
+// What the movement says is what the log's lines do.
+pub spec fn is_borne_out(movement: Movement, log: [Reading]) -> Bool {
+  is_position_at(log, movement.end, movement.position)
+}
+
+// The last of these movements is still in doubt when the log ends.
+pub spec fn ends_in_doubt(movements: [Movement], log_end: Moment) -> Bool {
+  movements.last() is some(last) and last.kind is :under_way | :unclear and last.end == log_end
+}
+
+pub fn find_movements(
+  changes: [Reading],
+  limits: Limits,
+  log_end: Moment,
+  log: ProofOnly<List<Reading>>,
+) -> List<Movement> {
+  proved require are_changes_of(changes, log) and every change in changes { change.time <= log_end }
   claim every n: Int { in_movements(result, n) == in_readings(changes, n) }
   claim every movement in result { movement.command is none }
+  claim every movement in result { is_borne_out(movement, log) }
+  claim if contacts_agree(log, log_end) { ends_in_doubt(result, log_end) }
 
   var before = Contacts { a: starting_level(changes, :a), b: starting_level(changes, :b) }
+  proof contacts_between(changes, log, 0, log_end)
   var after = before, first = 0, movements = List<Movement>()
 
   for at, change in changes {
     invariant 0 <= first <= at and (at < changes.size or first == at)
     invariant every n: Int {
       in_movements(movements, n) == in_readings(changes[..first], n)
+    }
+
+    invariant are_contacts_after(after, changes, at)
+    invariant every movement in movements { is_borne_out(movement, log) }
+    invariant if at == changes.size and contacts_agree(log, log_end) {
+      ends_in_doubt(movements, log_end)
     }
 
     if change.role == :a { after.a = change.level() } else { after.b = change.level() }
@@ -172,6 +202,8 @@ pub fn find_movements(changes: [Reading], limits: Limits, log_end: Moment) -> Li
     }
 
     end = if can_end { change.time } else { log_end }
+    proof contacts_between(changes, log, at + 1, end)
+    proof contacts_between(changes, log, at + 1, log_end)
     span = Span { before, after, changes: copy changes[first..at + 1], end }
     movements.push(Movement.of(span, limits))
     before = after

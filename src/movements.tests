@@ -3,7 +3,8 @@ import ./fixtures { at, north_limits, readings_of }
 // Gives each movement's kind and final position, in a log that ends at 5000 ms. North settles in
 // 10 ms, travels in 100 ms, and may pause for 1 s in a spell of chatter.
 fn described(script: Str) -> Text {
-  movements = find_movements(readings_of(script), north_limits(), at(5000))
+  readings = readings_of(script)
+  movements = find_movements(readings, north_limits(), at(5000), proof_only(readings))
   movements.map(movement => "{movement.kind.name} {movement.position.name}").join(", ")
 }
 
@@ -20,7 +21,8 @@ test "a bounce is part of its operation until the position has settled" {
 test "a position that's left in the same millisecond doesn't count, even with no time to settle" {
   limits = Limits { ..north_limits(), settle: 0s }
   readings = readings_of("0 B OFF STATUS; 900 A OFF; 900 A ON; 900 A OFF")
-  expect find_movements(readings, limits, at(5000)).map(movement => movement.position)
+  expect find_movements(readings, limits, at(5000), proof_only(readings))
+      .map(movement => movement.position)
     == [Position.closed, :unknown]
 }
 

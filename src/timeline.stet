@@ -1,7 +1,10 @@
 // What a breaker's lines say about its contacts at each moment, for claims to refer to. A `log`
 // here is one breaker's readings in time order, repeats and all. Nothing in this file calls the
 // code that it's used to judge.
+part proofs/timeline
+
 import ./breakers { Role }
+import ./movements { Position }
 import ./readings { Level, Reading }
 
 pub spec fn in_time_order(log: [Reading]) -> Bool {
@@ -44,6 +47,20 @@ pub spec fn level_at(log: [Reading], role: Role, time: Moment) -> Level {
   level_by(log, role, time) else level_at_first(log, role)
 }
 
+// It's closed or open only if both contacts are trusted and say so, and moving only if they agree.
+pub spec fn is_position_at(log: [Reading], time: Moment, position: Position) -> Bool {
+  match (level_at(log, :a, time), level_at(log, :b, time)) {
+    (:on, :off) => position == :closed
+    (:off, :on) => position == :open
+    (:on, :on) | (:off, :off) => position is :moving | :unknown
+    else => position == :unknown
+  }
+}
+
+pub spec fn contacts_agree(log: [Reading], time: Moment) -> Bool {
+  (level_at(log, :a, time), level_at(log, :b, time)) is (:on, :on) | (:off, :off)
+}
+
 // The reading at this index says something other than its contact's line before it.
 pub spec fn is_news_at(log: [Reading], at: Int) -> Bool {
   0 <= at < log.size and last_level(log[..at], log[at].role) != stated_level(log[at])
@@ -53,20 +70,17 @@ pub spec fn is_news_in(log: [Reading], reading: Reading) -> Bool {
   any at in 0..log.size { log[at] == reading and is_news_at(log, at) }
 }
 
-// Lemmas
-
-pub proof fn level_by_prefix(log: [Reading], count: Int, role: Role, time: Moment) {
-  require 0 <= count <= log.size
-  claim if every at in count..log.size { log[at].role != role or log[at].time > time } {
-    level_by(log, role, time) == level_by(log[..count], role, time)
-  }
+// `changes` are the log's lines for the a and b contacts, less only those that say nothing new.
+pub spec fn are_changes_of(changes: [Reading], log: [Reading]) -> Bool {
+  in_time_order(changes)
+    and (every change in changes { change.role is :a | :b and is_news_in(log, change) })
+    and (every at in 0..changes.size { is_news_at(changes, at) })
+    and every time: Moment {
+      level_at(changes, :a, time) == level_at(log, :a, time)
+        and level_at(changes, :b, time) == level_at(log, :b, time)
+    }
 }
 
-pub proof fn level_by_end(log: [Reading], role: Role, time: Moment) {
-  require every reading in log { reading.time <= time }
-  claim level_by(log, role, time) == last_level(log, role)
-}
-
-pub proof fn unmentioned(log: [Reading], role: Role) {
-  claim (last_level(log, role) is none) == every reading in log { reading.role != role }
+pub spec fn contact_lines(log: [Reading]) -> [Reading] {
+  log.filter(reading => reading.role is :a | :b)
 }

@@ -66,24 +66,16 @@ proof fn next_reading(changes: [Reading], readings: [Reading], at: Int) {
     == every earlier in readings[..at] { earlier.role != role }
   claim every time: Moment {
     if reading.time <= time { level_by(changes, role, time) == last_level(changes, role) }
-  } by {
-    level_by_end(changes, role, time)
   }
 
   claim every time: Moment {
     if time < reading.time {
       level_by(readings, role, time) == level_by(readings[..at], role, time)
     }
-  } by {
-    level_by_prefix(readings, at, role, time)
   }
 
   claim level_by(readings, role, reading.time) == stated_level(reading)
     or any i in at + 1..readings.size {
       readings[i].role == role and readings[i].time <= reading.time
     }
-
-  unmentioned(changes, role)
-  unmentioned(readings[..at], role)
-  level_by_prefix(readings, at + 1, role, reading.time)
 }
