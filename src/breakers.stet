@@ -28,6 +28,10 @@ pub type Table {
   pub readonly breakers: List<Breaker> = [],
   pub readonly contacts: Map<Text, Contact> = Map(),
 }
+  // An episode names its breaker, so no two may have the same name.
+  claim every later in 0..@breakers.size {
+    every earlier in 0..later { @breakers[earlier].name != @breakers[later].name }
+  }
 
 pub data InvalidTable { message: Text }
 

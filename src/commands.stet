@@ -62,8 +62,11 @@ pub fn match_commands(
       == in_movements(old moves, n) + in_readings(readings, n) + in_leftovers(old leftovers, n)
   }
 
-  // A movement only gains a command that was really given, for that direction, just before it.
+  // Nothing else about a movement changes.
   claim moves.size == (old moves).size
+  claim every i, movement in moves { movement.is_same_motion((old moves)[i]) }
+
+  // A movement only gains a command that was really given, for that direction, just before it.
   claim every i, movement in moves {
     if movement.command is some(command) and (old moves)[i].command is none {
       was_ordered(movement, command, limits)

@@ -5,7 +5,10 @@ import ./event_log
 import ./leftovers { Leftover, in_leftovers }
 import ./movements { find_movements }
 import ./readings { Reading, drop_repeats, in_readings }
-import ./timeline { contact_lines, contact_lines_keep_levels, contact_lines_keep_order }
+import ./rules { by_time, is_left_in_doubt, is_true_to, latest_time, readings_for }
+import ./timeline {
+  contacts_agree, contact_lines, contact_lines_keep_levels, contact_lines_keep_order,
+}
 
 // Episodes are in order of their start, and leftovers in order of their line.
 pub data Condensed { episodes: List<Episode>, leftovers: List<Leftover> }
@@ -30,6 +33,12 @@ fn sort_by_breaker(
     }
   }
 
+  claim result.by_breaker.size == table.breakers.size
+  claim every index, readings in result.by_breaker {
+    readings == readings_for(table, index, lines, lines.size, until)
+  }
+
+  claim if until is none { result.latest == latest_time(lines) }
   claim if result.latest is none {
     every readings in result.by_breaker { readings.is_empty() }
   }
@@ -38,6 +47,12 @@ fn sort_by_breaker(
   var latest: Moment? = none
 
   for index, text in lines {
+    invariant every i, readings in by_breaker {
+      readings == readings_for(table, i, lines, index, until)
+    }
+
+    invariant if until is none { latest == latest_time(lines[..index]) }
+
     line = index + 1
     entry = event_log.parse_line(text) else {
       leftovers.push(Leftover {
@@ -83,8 +98,17 @@ fn breaker_episodes(
       == in_readings(readings, n) + in_leftovers(old leftovers, n)
   }
 
+  claim every episode in result {
+    episode.breaker == breaker.name and is_true_to(episode, by_time(readings))
+  }
+
+  claim if contacts_agree(by_time(readings), log_end) {
+    any episode in result { is_left_in_doubt(episode, log_end) }
+  }
+
   // Lines that were held up arrive late. The sort is stable, so ties keep the log's order.
   in_order = readings.sorted_by(reading => reading.time)
+  prove in_order == by_time(readings)
   news = drop_repeats(in_order, edit leftovers)
 
   var changes = List<Reading>(), commands = List<Reading>()
@@ -105,7 +129,7 @@ fn breaker_episodes(
   proof contact_lines_keep_levels(news, :a)
   proof contact_lines_keep_levels(news, :b)
   movements = find_movements(changes, breaker.limits, log_end, proof_only(in_order))
-  find_episodes(breaker, movements, commands, log_end, edit leftovers)
+  find_episodes(breaker, movements, commands, log_end, edit leftovers, proof_only(in_order))
 }
 
 // The log is taken to be complete up to `until`, or else up to the latest time in it.
@@ -113,6 +137,24 @@ pub fn condense(table: Table, lines: [List<u8>], until: Moment?) -> Condensed {
   // Every line of the log is listed exactly once, and no other number is listed.
   claim every n: Int {
     in_episodes(result.episodes, n) + in_leftovers(result.leftovers, n) == Int(1 <= n <= lines.size)
+  }
+
+  // Each episode is true to its own breaker's lines.
+  claim every episode in result.episodes {
+    any index, breaker in table.breakers {
+      episode.breaker == breaker.name
+        and is_true_to(episode, by_time(readings_for(table, index, lines, lines.size, until)))
+    }
+  }
+
+  // A breaker whose contacts agree when the log ends is reported as moving or unknown.
+  claim every index, breaker in table.breakers {
+    if (until else latest_time(lines)) is some(end)
+        and contacts_agree(by_time(readings_for(table, index, lines, lines.size, until)), end) {
+      any episode in result.episodes {
+        episode.breaker == breaker.name and is_left_in_doubt(episode, end)
+      }
+    }
   }
 
   var episodes = List<Episode>(), leftovers = List<Leftover>()

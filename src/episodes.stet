@@ -2,8 +2,9 @@
 import ./breakers { Breaker, Limits }
 import ./commands { match_commands }
 import ./leftovers { Leftover, in_leftovers, set_aside }
-import ./movements { Movement, Position, in_movements }
+import ./movements { Movement, Position, ends_in_doubt, in_movements, is_borne_out }
 import ./readings { Reading, in_readings }
+import ./rules { is_left_in_doubt, is_true_to }
 
 pub type Outcome =
   | reclosed     // It opened, closed by itself and stayed closed.
@@ -115,8 +116,18 @@ fn sequence_outcome(run: [Movement], next: Movement?, limits: Limits, log_end: M
   if run.any(movement => movement.kind == :closing) { :lockout } else { :no_reclose }
 }
 
-fn sequence_episodes(breaker: Breaker, moves: [Movement], log_end: Moment) -> List<Episode> {
+fn sequence_episodes(
+  breaker: Breaker,
+  moves: [Movement],
+  log_end: Moment,
+  log: ProofOnly<List<Reading>>,
+) -> List<Episode> {
+  proved require every movement in moves { is_borne_out(movement, log) }
   claim every n: Int { in_episodes(result, n) == in_movements(moves, n) }
+  claim every episode in result { episode.breaker == breaker.name and is_true_to(episode, log) }
+  claim if ends_in_doubt(moves, log_end) {
+    result.last() is some(last) and is_left_in_doubt(last, log_end)
+  }
 
   var episodes = List<Episode>(), first = 0
   for at in 0..moves.size {
@@ -139,8 +150,14 @@ fn chatter_outcome(spell: [Movement], limits: Limits) -> Outcome {
   if spell.any(flicker => flicker.is_slow) { :unknown } else { :flicker }
 }
 
-fn chatter_episodes(breaker: Breaker, flickers: [Movement]) -> List<Episode> {
+fn chatter_episodes(
+  breaker: Breaker,
+  flickers: [Movement],
+  log: ProofOnly<List<Reading>>,
+) -> List<Episode> {
+  proved require every movement in flickers { is_borne_out(movement, log) }
   claim every n: Int { in_episodes(result, n) == in_movements(flickers, n) }
+  claim every episode in result { episode.breaker == breaker.name and is_true_to(episode, log) }
 
   var episodes = List<Episode>(), first = 0
   for at, flicker in flickers {
@@ -168,10 +185,17 @@ pub fn find_episodes(
   commands: [Reading],
   log_end: Moment,
   edit leftovers: List<Leftover>,
+  log: ProofOnly<List<Reading>>,
 ) -> List<Episode> {
+  proved require every movement in movements { is_borne_out(movement, log) }
   claim every n: Int {
     in_episodes(result, n) + in_leftovers(leftovers, n)
       == in_movements(movements, n) + in_readings(commands, n) + in_leftovers(old leftovers, n)
+  }
+
+  claim every episode in result { episode.breaker == breaker.name and is_true_to(episode, log) }
+  claim if ends_in_doubt(movements, log_end) {
+    any episode in result { is_left_in_doubt(episode, log_end) }
   }
 
   // Flickers are grouped apart from the rest, so that chatter can neither hold a reclosing sequence
@@ -183,6 +207,8 @@ pub fn find_episodes(
         == in_movements(movements[..at], n) + in_leftovers(old leftovers, n)
     }
 
+    invariant if ends_in_doubt(movements[..at], log_end) { ends_in_doubt(moves, log_end) }
+
     match movement.kind {
       :flicker => flickers.push(movement)
       :first_status => set_aside(movement.lines(), :first_status, edit leftovers)
@@ -191,5 +217,5 @@ pub fn find_episodes(
   }
 
   match_commands(edit moves, commands, breaker.limits, edit leftovers)
-  sequence_episodes(breaker, moves, log_end) + chatter_episodes(breaker, flickers)
+  sequence_episodes(breaker, moves, log_end, log) + chatter_episodes(breaker, flickers, log)
 }

@@ -131,6 +131,11 @@ fn Movement.of(take span: Span, limits: Limits) -> Movement {
 
 pub fn Movement.start(self) -> Moment { @changes[0].time }
 
+pub spec fn Movement.is_same_motion(self, other: Movement) -> Bool {
+  (@changes, @end, @kind, @position, @is_slow)
+    == (other.changes, other.end, other.kind, other.position, other.is_slow)
+}
+
 pub spec fn in_movement(movement: Movement, n: Int) -> Int {
   in_readings(movement.changes, n) + Int(movement.command is some(command) and command.line == n)
 }
@@ -163,7 +168,10 @@ pub spec fn is_borne_out(movement: Movement, log: [Reading]) -> Bool {
 
 // The last of these movements is still in doubt when the log ends.
 pub spec fn ends_in_doubt(movements: [Movement], log_end: Moment) -> Bool {
-  movements.last() is some(last) and last.kind is :under_way | :unclear and last.end == log_end
+  movements.last() is some(last)
+    and last.kind is :under_way | :unclear
+    and last.position is :moving | :unknown
+    and last.end == log_end
 }
 
 pub fn find_movements(
