@@ -1,10 +1,12 @@
 // Groups a breaker's movements into episodes, and decides how each one ended.
-import ./breakers { Breaker, Limits }
+part proofs/episodes
+
+import ./breakers { Breaker, Limits, Role }
 import ./commands { match_commands }
 import ./leftovers { Leftover, in_leftovers, set_aside }
-import ./movements { Movement, Position, ends_in_doubt, in_movements, is_borne_out }
+import ./movements { Kind, Movement, Position, ends_in_doubt, in_movements, is_borne_out, lines_of }
 import ./readings { Reading, in_readings }
-import ./rules { is_left_in_doubt, is_true_to }
+import ./rules { has_lines_for_counts, is_left_in_doubt, is_seen_change, is_true_to, seen_changes }
 
 pub type Outcome =
   | reclosed     // It opened, closed by itself and stayed closed.
@@ -36,9 +38,19 @@ pub spec fn in_episodes(episodes: [Episode], n: Int) -> Int {
   episodes.sum(episode => episode.lines.count_of(n))
 }
 
-fn summarize(breaker: Breaker, run: [Movement], outcome: Outcome) -> Episode {
+fn summarize(
+  breaker: Breaker,
+  run: [Movement],
+  outcome: Outcome,
+  log: ProofOnly<List<Reading>>,
+) -> Episode {
   require run.size > 0
+  proved require every movement in run { is_borne_out(movement, log) }
   claim every n: Int { result.lines.count_of(n) == in_movements(run, n) }
+  claim has_lines_for_counts(result, log)
+
+  lines = run.flat_map(movement => movement.lines()).sorted()
+  proof operations_have_lines(run, lines, log)
 
   last = run[run.size - 1]
   Episode {
@@ -49,7 +61,7 @@ fn summarize(breaker: Breaker, run: [Movement], outcome: Outcome) -> Episode {
     position: last.position,
     openings: run.count(movement => movement.kind == :opening),
     closings: run.count(movement => movement.kind == :closing),
-    lines: run.flat_map(movement => movement.lines()).sorted(),
+    lines,
   }
 }
 
@@ -138,7 +150,9 @@ fn sequence_episodes(
     next = moves.get(at + 1)
     if next is some(movement) and carries_on_sequence(run, movement, breaker.limits) { continue }
 
-    episodes.push(summarize(breaker, run, sequence_outcome(run, next, breaker.limits, log_end)))
+    episodes.push(
+      summarize(breaker, run, sequence_outcome(run, next, breaker.limits, log_end), log)
+    )
     first = at + 1
   }
 
@@ -172,7 +186,7 @@ fn chatter_episodes(
     }
 
     spell = flickers[first..at + 1]
-    episodes.push(summarize(breaker, spell, chatter_outcome(spell, breaker.limits)))
+    episodes.push(summarize(breaker, spell, chatter_outcome(spell, breaker.limits), log))
     first = at + 1
   }
 

@@ -4,7 +4,7 @@ part proofs/movements
 import ./breakers { Limits, Role }
 import ./readings { Level, Reading, in_readings }
 import ./timeline {
-  are_changes_of, contacts_agree, is_position_at, last_level, level_at, level_at_first,
+  are_changes_of, contacts_agree, is_news_in, is_position_at, last_level, level_at, level_at_first,
   level_by_end, level_by_prefix,
 }
 
@@ -38,8 +38,10 @@ pub type Changes = List<Reading> where it.size > 0
 
 // The changes from leaving one settled position to reaching the next, or else to the log's end.
 type Span { before: Contacts, after: Contacts, changes: Changes, end: Moment }
-  claim @before.a == @after.a or @changes.any(change => change.role == :a)
-  claim @before.b == @after.b or @changes.any(change => change.role != :a)
+  claim @before.a == @after.a
+    or @changes.any(change => change.role == :a and change.level() == @after.a)
+  claim @before.b == @after.b
+    or @changes.any(change => change.role != :a and change.level() == @after.b)
 
 fn Span.is_slow(self, limits: Limits) -> Bool { @end - @changes[0].time > limits.travel }
 
@@ -118,8 +120,8 @@ pub type Movement {
   // No status line or bad line is part of an operation, and one contact can't make one alone.
   claim if @kind is :opening | :closing {
     @changes.all(change => change.quality == :good)
-      and @changes.any(change => change.role == :a)
-      and @changes.any(change => change.role != :a)
+      and @changes.any(change => change.role == :a and change.is_on == (@kind == :closing))
+      and @changes.any(change => change.role != :a and change.is_on == (@kind == :opening))
   }
   claim if @kind == :opening { @position == :open }
   claim if @kind == :closing { @position == :closed }
@@ -145,7 +147,13 @@ pub spec fn in_movements(movements: [Movement], n: Int) -> Int {
   movements.sum(movement => in_movement(movement, n))
 }
 
+pub spec fn lines_of(movement: Movement) -> [Int] {
+  movement.changes.map(change => change.line)
+    + if movement.command is some(command) { [command.line] } else { [] }
+}
+
 pub fn Movement.lines(self) -> List<Int> {
+  claim result == lines_of(self)
   claim every n: Int { result.count_of(n) == in_movement(self, n) }
 
   lines = @changes.map(change => change.line)
@@ -164,6 +172,7 @@ fn has_settled(pause: Duration, limits: Limits) -> Bool { pause > 0s and pause >
 // What the movement says is what the log's lines do.
 pub spec fn is_borne_out(movement: Movement, log: [Reading]) -> Bool {
   is_position_at(log, movement.end, movement.position)
+    and every change in movement.changes { change.role is :a | :b and is_news_in(log, change) }
 }
 
 // The last of these movements is still in doubt when the log ends.

@@ -1,10 +1,10 @@
 // What each episode has to say about the log's lines. `condense` claims this of all that it
 // returns. Nothing here refers to how episodes are found.
-import ./breakers { Table }
+import ./breakers { Role, Table }
 import ./episodes { Episode }
 import ./event_log { parse_line }
 import ./readings { Reading }
-import ./timeline { is_position_at }
+import ./timeline { is_news_at, is_position_at }
 
 // What the first `count` lines say about the breaker at this index of the table.
 pub spec fn readings_for(
@@ -45,9 +45,30 @@ pub spec fn by_time(readings: [Reading]) -> [Reading] {
   readings.sorted_by(reading => reading.time)
 }
 
+// The line with this number is marked good, and turns the contact on or off. It doesn't repeat the
+// contact's line before it.
+pub spec fn is_seen_change(log: [Reading], line: Int, role: Role, is_on: Bool) -> Bool {
+  any at, reading in log {
+    (reading.line, reading.role, reading.is_on, reading.quality) == (line, role, is_on, :good)
+      and is_news_at(log, at)
+  }
+}
+
+pub spec fn seen_changes(log: [Reading], lines: [Int], role: Role, is_on: Bool) -> Int {
+  lines.count(line => is_seen_change(log, line, role, is_on))
+}
+
+// For each operation that's counted, the episode lists a line in which each contact moved that way.
+pub spec fn has_lines_for_counts(episode: Episode, log: [Reading]) -> Bool {
+  0 <= episode.openings <= seen_changes(log, episode.lines, :a, false)
+    and episode.openings <= seen_changes(log, episode.lines, :b, true)
+    and 0 <= episode.closings <= seen_changes(log, episode.lines, :a, true)
+    and episode.closings <= seen_changes(log, episode.lines, :b, false)
+}
+
 // `log` is all the lines of the episode's breaker.
 pub spec fn is_true_to(episode: Episode, log: [Reading]) -> Bool {
-  is_position_at(log, episode.end, episode.position)
+  is_position_at(log, episode.end, episode.position) and has_lines_for_counts(episode, log)
 }
 
 // The breaker is still moving or unknown when the log ends.
