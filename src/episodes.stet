@@ -45,12 +45,12 @@ fn summarize(
   log: ProofOnly<List<Reading>>,
 ) -> Episode {
   require run.size > 0
-  proved require every movement in run { is_borne_out(movement, log) }
+  proved require every movement in run { is_borne_out(movement, log, breaker.limits) }
   claim every n: Int { result.lines.count_of(n) == in_movements(run, n) }
   claim has_lines_for_counts(result, log)
 
   lines = run.flat_map(movement => movement.lines()).sorted()
-  proof operations_have_lines(run, lines, log)
+  proof operations_have_lines(run, lines, log, breaker.limits)
 
   last = run[run.size - 1]
   Episode {
@@ -134,7 +134,7 @@ fn sequence_episodes(
   log_end: Moment,
   log: ProofOnly<List<Reading>>,
 ) -> List<Episode> {
-  proved require every movement in moves { is_borne_out(movement, log) }
+  proved require every movement in moves { is_borne_out(movement, log, breaker.limits) }
   claim every n: Int { in_episodes(result, n) == in_movements(moves, n) }
   claim every episode in result { episode.breaker == breaker.name and is_true_to(episode, log) }
   claim if ends_in_doubt(moves, log_end) {
@@ -169,7 +169,7 @@ fn chatter_episodes(
   flickers: [Movement],
   log: ProofOnly<List<Reading>>,
 ) -> List<Episode> {
-  proved require every movement in flickers { is_borne_out(movement, log) }
+  proved require every movement in flickers { is_borne_out(movement, log, breaker.limits) }
   claim every n: Int { in_episodes(result, n) == in_movements(flickers, n) }
   claim every episode in result { episode.breaker == breaker.name and is_true_to(episode, log) }
 
@@ -201,7 +201,7 @@ pub fn find_episodes(
   edit leftovers: List<Leftover>,
   log: ProofOnly<List<Reading>>,
 ) -> List<Episode> {
-  proved require every movement in movements { is_borne_out(movement, log) }
+  proved require every movement in movements { is_borne_out(movement, log, breaker.limits) }
   claim every n: Int {
     in_episodes(result, n) + in_leftovers(leftovers, n)
       == in_movements(movements, n) + in_readings(commands, n) + in_leftovers(old leftovers, n)

@@ -5,7 +5,8 @@ import ./breakers { Limits, Role }
 import ./readings { Level, Reading, in_readings }
 import ./timeline {
   are_changes_of, contacts_agree, is_news_in, is_position_at, last_level, level_at, level_at_first,
-  level_by_end, level_by_prefix,
+  level_by_end, level_by_prefix, changes_within, is_news_at, stated_level, stays, stays_at,
+  unmentioned, was_until,
 }
 
 pub type Position = open | closed | moving | unknown
@@ -61,6 +62,8 @@ fn Span.position(self, limits: Limits) -> Position {
 }
 
 fn longest_pause(changes: [Reading]) -> Duration {
+  claim every i in 1..changes.size { changes[i].time - changes[i - 1].time <= result }
+
   var longest = 0s
   for i in 1..changes.size {
     longest = max(longest, changes[i].time - changes[i - 1].time)
@@ -170,9 +173,45 @@ fn starting_level(changes: [Reading], role: Role) -> Level {
 fn has_settled(pause: Duration, limits: Limits) -> Bool { pause > 0s and pause >= limits.settle }
 
 // What the movement says is what the log's lines do.
-pub spec fn is_borne_out(movement: Movement, log: [Reading]) -> Bool {
+pub spec fn is_borne_out(movement: Movement, log: [Reading], limits: Limits) -> Bool {
   is_position_at(log, movement.end, movement.position)
-    and every change in movement.changes { change.role is :a | :b and is_news_in(log, change) }
+    and (every change in movement.changes { change.role is :a | :b and is_news_in(log, change) })
+    and movement.is_slow == (movement.end - movement.start() > limits.travel)
+    and match movement.kind {
+      :opening => was_until(log, :closed, movement.start())
+      :closing => was_until(log, :open, movement.start())
+      :flicker => movement.position is :moving | :unknown
+        or stays(log, movement.position, movement.start(), movement.end, limits)
+      :first_status | :unseen_change | :under_way | :unclear => true
+    }
+}
+
+spec fn can_follow(next: Movement, position: Position) -> Bool {
+  match next.kind {
+    :opening => position == :closed
+    :closing => position == :open
+    :flicker => position == next.position
+    :first_status => false
+    :unseen_change | :under_way | :unclear => true
+  }
+}
+
+// A breaker that has come to rest stays there until its next movement, if it has one.
+pub spec fn leads_to(movement: Movement, next: Movement?, log: [Reading], limits: Limits) -> Bool {
+  movement.position is :moving | :unknown
+    or ((not (next is some(later) and not can_follow(later, movement.position)))
+      and every time: Moment {
+        if movement.end <= time and not (next is some(later) and later.start() <= time) {
+          stays_at(log, movement.position, time, limits)
+        }
+      })
+}
+
+// Each is true, and none is missing but flickers.
+pub spec fn follow_log(movements: [Movement], log: [Reading], limits: Limits) -> Bool {
+  every at, movement in movements {
+    is_borne_out(movement, log, limits) and leads_to(movement, movements.get(at + 1), log, limits)
+  }
 }
 
 // The last of these movements is still in doubt when the log ends.
@@ -192,7 +231,7 @@ pub fn find_movements(
   proved require are_changes_of(changes, log) and every change in changes { change.time <= log_end }
   claim every n: Int { in_movements(result, n) == in_readings(changes, n) }
   claim every movement in result { movement.command is none }
-  claim every movement in result { is_borne_out(movement, log) }
+  claim follow_log(result, log, limits)
   claim if contacts_agree(log, log_end) { ends_in_doubt(result, log_end) }
 
   var before = Contacts { a: starting_level(changes, :a), b: starting_level(changes, :b) }
@@ -206,7 +245,9 @@ pub fn find_movements(
     }
 
     invariant are_contacts_after(after, changes, at)
-    invariant every movement in movements { is_borne_out(movement, log) }
+    invariant are_contacts_after(before, changes, first)
+    invariant is_one_span(changes, first, at + 1, limits) or at == changes.size
+    invariant account_for(movements, changes, first, log, limits)
     invariant if at == changes.size and contacts_agree(log, log_end) {
       ends_in_doubt(movements, log_end)
     }
@@ -219,13 +260,16 @@ pub fn find_movements(
     }
 
     end = if can_end { change.time } else { log_end }
-    proof contacts_between(changes, log, at + 1, end)
     proof contacts_between(changes, log, at + 1, log_end)
     span = Span { before, after, changes: copy changes[first..at + 1], end }
-    movements.push(Movement.of(span, limits))
+    proof contacts_between(changes, log, at + 1, end)
+    movement = Movement.of(span, limits)
+    proof add_movement(movements, movement, changes, first, at + 1, log, limits)
+    movements.push(movement)
     before = after
     first = at + 1
   }
 
+  proof all_accounted_for(movements, changes, log, limits)
   movements
 }

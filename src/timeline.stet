@@ -3,7 +3,7 @@
 // code that it's used to judge.
 part proofs/timeline
 
-import ./breakers { Role }
+import ./breakers { Limits, Role }
 import ./movements { Position }
 import ./readings { Level, Reading }
 
@@ -59,6 +59,46 @@ pub spec fn is_position_at(log: [Reading], time: Moment, position: Position) -> 
 
 pub spec fn contacts_agree(log: [Reading], time: Moment) -> Bool {
   (level_at(log, :a, time), level_at(log, :b, time)) is (:on, :on) | (:off, :off)
+}
+
+// The breaker was in that position until this time. Times are counted in microseconds.
+pub spec fn was_until(log: [Reading], position: Position, time: Moment) -> Bool {
+  every earlier: Moment {
+    if time - earlier == 1us { is_position_at(log, earlier, position) }
+  }
+}
+
+// A line within the span after this time gives the a or b contact another level.
+pub spec fn changes_within(log: [Reading], time: Moment, span: Duration) -> Bool {
+  any reading in log {
+    reading.role is :a | :b
+      and 0s < reading.time - time <= span
+      and stated_level(reading) != level_at(log, reading.role, time)
+  }
+}
+
+// The breaker is in that position, give or take chatter: both contacts are trusted, it doesn't
+// settle in the other position, and they don't agree for longer than a movement or a pause in
+// chatter.
+pub spec fn stays_at(log: [Reading], position: Position, time: Moment, limits: Limits) -> Bool {
+  match (level_at(log, :a, time), level_at(log, :b, time)) {
+    (:on, :off) => position == :closed or changes_within(log, time, limits.settle - 1us)
+    (:off, :on) => position == :open or changes_within(log, time, limits.settle - 1us)
+    (:on, :on) | (:off, :off) => changes_within(log, time, max(limits.travel, limits.chatter_gap))
+    else => false
+  }
+}
+
+pub spec fn stays(
+  log: [Reading],
+  position: Position,
+  from: Moment,
+  to: Moment,
+  limits: Limits,
+) -> Bool {
+  every time: Moment {
+    if from <= time <= to { stays_at(log, position, time, limits) }
+  }
 }
 
 // The reading at this index says something other than its contact's line before it.

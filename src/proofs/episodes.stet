@@ -11,8 +11,14 @@ spec fn moves_contact(kind: Kind, role: Role, is_on: Bool) -> Bool {
     | (:closing, :b, false)
 }
 
-proof fn operation_has_line(movement: Movement, log: [Reading], role: Role, is_on: Bool) {
-  require is_borne_out(movement, log)
+proof fn operation_has_line(
+  movement: Movement,
+  log: [Reading],
+  limits: Limits,
+  role: Role,
+  is_on: Bool,
+) {
+  require is_borne_out(movement, log, limits)
   claim seen_changes(log, lines_of(movement), role, is_on)
     >= Int(moves_contact(movement.kind, role, is_on))
 
@@ -24,21 +30,29 @@ proof fn operation_has_line(movement: Movement, log: [Reading], role: Role, is_o
   }
 }
 
-proof fn run_has_lines(run: [Movement], log: [Reading], kind: Kind, role: Role, is_on: Bool) {
-  require moves_contact(kind, role, is_on), every movement in run { is_borne_out(movement, log) }
+proof fn run_has_lines(
+  run: [Movement],
+  log: [Reading],
+  limits: Limits,
+  kind: Kind,
+  role: Role,
+  is_on: Bool,
+) {
+  require moves_contact(kind, role, is_on),
+    every movement in run { is_borne_out(movement, log, limits) }
   claim run.count(movement => movement.kind == kind)
     <= seen_changes(log, all_lines(run), role, is_on)
 
   if run.last() is some(last) {
-    run_has_lines(run[..run.size - 1], log, kind, role, is_on)
-    operation_has_line(last, log, role, is_on)
+    run_has_lines(run[..run.size - 1], log, limits, kind, role, is_on)
+    operation_has_line(last, log, limits, role, is_on)
     prove all_lines(run) == all_lines(run[..run.size - 1]) + lines_of(last)
   }
 }
 
-proof fn operations_have_lines(run: [Movement], lines: [Int], log: [Reading]) {
+proof fn operations_have_lines(run: [Movement], lines: [Int], log: [Reading], limits: Limits) {
   require is_permutation(lines, all_lines(run)),
-    every movement in run { is_borne_out(movement, log) }
+    every movement in run { is_borne_out(movement, log, limits) }
 
   spec openings = run.count(movement => movement.kind == :opening)
   spec closings = run.count(movement => movement.kind == :closing)
@@ -47,8 +61,8 @@ proof fn operations_have_lines(run: [Movement], lines: [Int], log: [Reading]) {
   claim closings <= seen_changes(log, lines, :a, true)
   claim closings <= seen_changes(log, lines, :b, false)
 
-  run_has_lines(run, log, :opening, :a, false)
-  run_has_lines(run, log, :opening, :b, true)
-  run_has_lines(run, log, :closing, :a, true)
-  run_has_lines(run, log, :closing, :b, false)
+  run_has_lines(run, log, limits, :opening, :a, false)
+  run_has_lines(run, log, limits, :opening, :b, true)
+  run_has_lines(run, log, limits, :closing, :a, true)
+  run_has_lines(run, log, limits, :closing, :b, false)
 }

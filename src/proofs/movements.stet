@@ -31,3 +31,223 @@ proof fn contacts_between(changes: [Reading], log: [Reading], count: Int, time: 
     level_by_end(changes[..count], :a, time)
   }
 }
+
+spec fn rest_after(changes: [Reading], count: Int) -> Position? {
+  match (level_after(changes, count, :a), level_after(changes, count, :b)) {
+    (:on, :off) => :closed
+    (:off, :on) => :open
+    else => none
+  }
+}
+
+// The changes from `first` up to `end` begin in a millisecond of their own, and the breaker doesn't
+// settle before the last of them.
+spec fn is_one_span(changes: [Reading], first: Int, end: Int, limits: Limits) -> Bool {
+  0 <= first < end <= changes.size
+    and (first == 0 or changes[first - 1].time < changes[first].time)
+    and every next in first + 1..end {
+      rest_after(changes, next) is none
+        or changes[next].time == changes[next - 1].time
+        or changes[next].time - changes[next - 1].time < limits.settle
+    }
+}
+
+// The movement ends where the first `count` changes leave the breaker.
+spec fn ends_before(movement: Movement, changes: [Reading], count: Int, log: [Reading]) -> Bool {
+  is_between(changes, count, movement.end) and is_position_at(log, movement.end, movement.position)
+}
+
+proof fn good_changes_keep_trust(changes: [Reading], first: Int, count: Int, role: Role) {
+  require 0 <= first <= count <= changes.size
+  require level_after(changes, first, role) is :on | :off
+  require every at in first..count { changes[at].quality == :good }
+  claim level_after(changes, count, role) is :on | :off
+  decreases count
+
+  if first < count { good_changes_keep_trust(changes, first, count - 1, role) }
+}
+
+proof fn next_change_is_news(
+  changes: [Reading],
+  log: [Reading],
+  count: Int,
+  time: Moment,
+  span: Duration,
+) {
+  require are_changes_of(changes, log), is_between(changes, count, time), count < changes.size
+  claim if changes[count].time - time <= span { changes_within(log, time, span) }
+
+  change = changes[count]
+  contacts_between(changes, log, count, time)
+  unmentioned(changes[..count], change.role)
+  prove is_news_at(changes, count)
+  prove stated_level(change) != level_after(changes, count, change.role)
+  prove log.has(change)
+}
+
+spec fn is_brief(changes: [Reading], limits: Limits) -> Bool {
+  (every change in changes { change.quality == :good }) and every i in 1..changes.size {
+    changes[i].time - changes[i - 1].time <= max(limits.travel, limits.chatter_gap)
+  }
+}
+
+proof fn flicker_stays(
+  changes: [Reading],
+  first: Int,
+  end: Int,
+  log: [Reading],
+  limits: Limits,
+  position: Position,
+  time: Moment,
+) {
+  require are_changes_of(changes, log), is_one_span(changes, first, end, limits)
+  require rest_after(changes, first) == position, is_brief(changes[first..end], limits)
+  require changes[first].time <= time < changes[end - 1].time
+  claim stays_at(log, position, time, limits)
+
+  count = changes.find_where(change => change.time > time) else changes.size
+  prove first < count < end and is_between(changes, count, time)
+  prove every at in first..count {
+    changes[first..end][at - first].quality == :good and changes[at].quality == :good
+  }
+
+  prove changes[first..end][count - first].time - changes[first..end][count - first - 1].time
+    <= max(limits.travel, limits.chatter_gap)
+  contacts_between(changes, log, count, time)
+  good_changes_keep_trust(changes, first, count, :a)
+  good_changes_keep_trust(changes, first, count, :b)
+  next_change_is_news(changes, log, count, time, limits.settle - 1us)
+  next_change_is_news(changes, log, count, time, max(limits.travel, limits.chatter_gap))
+}
+
+// What a movement's kind says about the position that it left.
+spec fn leaves(movement: Movement, position: Position?, limits: Limits) -> Bool {
+  match movement.kind {
+    :opening => position == :closed
+    :closing => position == :open
+    :flicker => (position else :unknown) == movement.position and is_brief(movement.changes, limits)
+    :first_status => position is none
+    :unseen_change | :under_way | :unclear => true
+  }
+}
+
+// The movement is made of the changes from `first` up to `end`.
+spec fn is_made_of(
+  movement: Movement,
+  changes: [Reading],
+  first: Int,
+  end: Int,
+  log: [Reading],
+  limits: Limits,
+) -> Bool {
+  is_one_span(changes, first, end, limits)
+    and movement.changes == changes[first..end]
+    and ends_before(movement, changes, end, log)
+    and leaves(movement, rest_after(changes, first), limits)
+    and movement.is_slow == (movement.end - movement.start() > limits.travel)
+    and (movement.kind != :flicker or movement.end == changes[end - 1].time)
+}
+
+proof fn span_is_borne_out(
+  movement: Movement,
+  changes: [Reading],
+  first: Int,
+  end: Int,
+  log: [Reading],
+  limits: Limits,
+) {
+  require are_changes_of(changes, log), is_made_of(movement, changes, first, end, log, limits)
+  claim is_borne_out(movement, log, limits)
+
+  if rest_after(changes, first) is some(position) {
+    prove every time: Moment {
+      if movement.start() - time == 1us { is_position_at(log, time, position) }
+    } by {
+      contacts_between(changes, log, first, time)
+    }
+  }
+
+  if movement.kind == :flicker and movement.position is :open | :closed {
+    prove every time: Moment {
+      if movement.start() <= time < movement.end { stays_at(log, movement.position, time, limits) }
+    } by {
+      flicker_stays(changes, first, end, log, limits, movement.position, time)
+    }
+  }
+}
+
+proof fn nothing_between(
+  movement: Movement,
+  next: Movement?,
+  changes: [Reading],
+  count: Int,
+  log: [Reading],
+  limits: Limits,
+) {
+  require are_changes_of(changes, log), ends_before(movement, changes, count, log)
+  require match next {
+    some(later) => count < changes.size
+      and later.start() == changes[count].time
+      and leaves(later, rest_after(changes, count), limits)
+    none => count == changes.size
+  }
+
+  claim leads_to(movement, next, log, limits)
+
+  contacts_between(changes, log, count, movement.end)
+  if movement.position is :open | :closed {
+    prove every time: Moment {
+      if is_between(changes, count, time) { stays_at(log, movement.position, time, limits) }
+    } by {
+      contacts_between(changes, log, count, time)
+    }
+  }
+}
+
+// These movements follow the log as far as the first `count` changes.
+spec fn account_for(
+  movements: [Movement],
+  changes: [Reading],
+  count: Int,
+  log: [Reading],
+  limits: Limits,
+) -> Bool {
+  (every movement in movements { is_borne_out(movement, log, limits) })
+    and (every i in 1..movements.size { leads_to(movements[i - 1], movements[i], log, limits) })
+    and if movements.last() is some(last) {
+      ends_before(last, changes, count, log)
+    } else {
+      count == 0
+    }
+}
+
+proof fn add_movement(
+  movements: [Movement],
+  movement: Movement,
+  changes: [Reading],
+  first: Int,
+  end: Int,
+  log: [Reading],
+  limits: Limits,
+) {
+  require are_changes_of(changes, log), account_for(movements, changes, first, log, limits)
+  require is_made_of(movement, changes, first, end, log, limits)
+  claim account_for(movements + [movement], changes, end, log, limits)
+
+  span_is_borne_out(movement, changes, first, end, log, limits)
+  if movements.last() is some(last) { nothing_between(last, movement, changes, first, log, limits) }
+}
+
+proof fn all_accounted_for(
+  movements: [Movement],
+  changes: [Reading],
+  log: [Reading],
+  limits: Limits,
+) {
+  require are_changes_of(changes, log), account_for(movements, changes, changes.size, log, limits)
+  claim follow_log(movements, log, limits)
+
+  if movements.last() is some(last) {
+    nothing_between(last, none, changes, changes.size, log, limits)
+  }
+}
