@@ -99,7 +99,8 @@ fn breaker_episodes(
   }
 
   claim every episode in result {
-    episode.breaker == breaker.name and is_true_to(episode, by_time(readings))
+    episode.breaker == breaker.name
+      and is_true_to(episode, by_time(readings), breaker.limits, log_end)
   }
 
   claim if contacts_agree(by_time(readings), log_end) {
@@ -143,7 +144,13 @@ pub fn condense(table: Table, lines: [List<u8>], until: Moment?) -> Condensed {
   claim every episode in result.episodes {
     any index, breaker in table.breakers {
       episode.breaker == breaker.name
-        and is_true_to(episode, by_time(readings_for(table, index, lines, lines.size, until)))
+        and (until else latest_time(lines)) is some(end)
+        and is_true_to(
+          episode,
+          by_time(readings_for(table, index, lines, lines.size, until)),
+          breaker.limits,
+          end,
+        )
     }
   }
 

@@ -4,7 +4,10 @@ part proofs/episodes
 import ./breakers { Breaker, Limits, Role }
 import ./commands { match_commands }
 import ./leftovers { Leftover, in_leftovers, set_aside }
-import ./movements { Kind, Movement, Position, ends_in_doubt, in_movements, is_borne_out, lines_of }
+import ./movements {
+  Kind, Movement, Position, ends_in_doubt, follow_log, leads_to, in_movements, is_borne_out,
+  lines_of,
+}
 import ./readings { Reading, in_readings }
 import ./rules { has_lines_for_counts, is_left_in_doubt, is_seen_change, is_true_to, seen_changes }
 
@@ -128,15 +131,35 @@ fn sequence_outcome(run: [Movement], next: Movement?, limits: Limits, log_end: M
   if run.any(movement => movement.kind == :closing) { :lockout } else { :no_reclose }
 }
 
+fn sequence_episode(
+  breaker: Breaker,
+  run: [Movement],
+  next: Movement?,
+  log_end: Moment,
+  log: ProofOnly<List<Reading>>,
+) -> Episode {
+  require run.size > 0
+  proved require is_sequence(run) and are_followed_by(run, next, log, breaker.limits)
+  claim every n: Int { result.lines.count_of(n) == in_movements(run, n) }
+  claim result.breaker == breaker.name and is_true_to(result, log, breaker.limits, log_end)
+  claim if ends_in_doubt(run, log_end) { is_left_in_doubt(result, log_end) }
+
+  proof operations_alternate(run, log, breaker.limits)
+  summarize(breaker, run, sequence_outcome(run, next, breaker.limits, log_end), log)
+}
+
 fn sequence_episodes(
   breaker: Breaker,
   moves: [Movement],
   log_end: Moment,
   log: ProofOnly<List<Reading>>,
 ) -> List<Episode> {
-  proved require every movement in moves { is_borne_out(movement, log, breaker.limits) }
+  proved require follow_log(moves, log, breaker.limits)
   claim every n: Int { in_episodes(result, n) == in_movements(moves, n) }
-  claim every episode in result { episode.breaker == breaker.name and is_true_to(episode, log) }
+  claim every episode in result {
+    episode.breaker == breaker.name and is_true_to(episode, log, breaker.limits, log_end)
+  }
+
   claim if ends_in_doubt(moves, log_end) {
     result.last() is some(last) and is_left_in_doubt(last, log_end)
   }
@@ -145,14 +168,13 @@ fn sequence_episodes(
   for at in 0..moves.size {
     invariant 0 <= first <= at and (at < moves.size or first == at)
     invariant every n: Int { in_episodes(episodes, n) == in_movements(moves[..first], n) }
+    invariant at == moves.size or is_sequence(moves[first..at + 1])
 
     run = moves[first..at + 1]
     next = moves.get(at + 1)
     if next is some(movement) and carries_on_sequence(run, movement, breaker.limits) { continue }
 
-    episodes.push(
-      summarize(breaker, run, sequence_outcome(run, next, breaker.limits, log_end), log)
-    )
+    episodes.push(sequence_episode(breaker, run, next, log_end, log))
     first = at + 1
   }
 
@@ -169,9 +191,15 @@ fn chatter_episodes(
   flickers: [Movement],
   log: ProofOnly<List<Reading>>,
 ) -> List<Episode> {
-  proved require every movement in flickers { is_borne_out(movement, log, breaker.limits) }
+  proved require every movement in flickers {
+    movement.kind == :flicker and is_borne_out(movement, log, breaker.limits)
+  }
+
   claim every n: Int { in_episodes(result, n) == in_movements(flickers, n) }
-  claim every episode in result { episode.breaker == breaker.name and is_true_to(episode, log) }
+  claim every episode in result {
+    episode.breaker == breaker.name
+      and every log_end: Moment { is_true_to(episode, log, breaker.limits, log_end) }
+  }
 
   var episodes = List<Episode>(), first = 0
   for at, flicker in flickers {
@@ -201,13 +229,16 @@ pub fn find_episodes(
   edit leftovers: List<Leftover>,
   log: ProofOnly<List<Reading>>,
 ) -> List<Episode> {
-  proved require every movement in movements { is_borne_out(movement, log, breaker.limits) }
+  proved require follow_log(movements, log, breaker.limits)
   claim every n: Int {
     in_episodes(result, n) + in_leftovers(leftovers, n)
       == in_movements(movements, n) + in_readings(commands, n) + in_leftovers(old leftovers, n)
   }
 
-  claim every episode in result { episode.breaker == breaker.name and is_true_to(episode, log) }
+  claim every episode in result {
+    episode.breaker == breaker.name and is_true_to(episode, log, breaker.limits, log_end)
+  }
+
   claim if ends_in_doubt(movements, log_end) {
     any episode in result { is_left_in_doubt(episode, log_end) }
   }
@@ -223,6 +254,10 @@ pub fn find_episodes(
 
     invariant if ends_in_doubt(movements[..at], log_end) { ends_in_doubt(moves, log_end) }
 
+    invariant are_followed_by(moves, movements.get(at), log, breaker.limits)
+
+    proof passing_over_flicker(moves, movement, movements.get(at + 1), log, breaker.limits)
+
     match movement.kind {
       :flicker => flickers.push(movement)
       :first_status => set_aside(movement.lines(), :first_status, edit leftovers)
@@ -230,6 +265,8 @@ pub fn find_episodes(
     }
   }
 
+  spec unmatched = moves
   match_commands(edit moves, commands, breaker.limits, edit leftovers)
+  proof commands_change_no_motion(moves, unmatched, log, breaker.limits)
   sequence_episodes(breaker, moves, log_end, log) + chatter_episodes(breaker, flickers, log)
 }

@@ -1,10 +1,11 @@
 // What each episode has to say about the log's lines. `condense` claims this of all that it
 // returns. Nothing here refers to how episodes are found.
-import ./breakers { Role, Table }
+import ./breakers { Limits, Role, Table }
 import ./episodes { Episode }
 import ./event_log { parse_line }
+import ./movements { Position }
 import ./readings { Reading }
-import ./timeline { is_news_at, is_position_at }
+import ./timeline { is_news_at, is_position_at, stays, was_until }
 
 // What the first `count` lines say about the breaker at this index of the table.
 pub spec fn readings_for(
@@ -66,9 +67,55 @@ pub spec fn has_lines_for_counts(episode: Episode, log: [Reading]) -> Bool {
     and episode.closings <= seen_changes(log, episode.lines, :b, false)
 }
 
+// The breaker ends the episode in that position and stays there for the whole wait, which is over
+// before the log is.
+pub spec fn is_held(
+  episode: Episode,
+  position: Position,
+  wait: Duration,
+  log: [Reading],
+  limits: Limits,
+  log_end: Moment,
+) -> Bool {
+  episode.position == position
+    and episode.end + wait <= log_end
+    and stays(log, position, episode.end, episode.end + wait, limits)
+}
+
+pub spec fn has_true_outcome(
+  episode: Episode,
+  log: [Reading],
+  limits: Limits,
+  log_end: Moment,
+) -> Bool {
+  (openings, closings) = (episode.openings, episode.closings)
+  was_closed = was_until(log, :closed, episode.start)
+  match episode.outcome {
+    :reclosed => was_closed
+      and closings >= 1
+      and openings == closings
+      and is_held(episode, :closed, limits.reclaim, log, limits, log_end)
+    :lockout => was_closed
+      and closings >= 1
+      and openings == closings + 1
+      and is_held(episode, :open, limits.reclose_wait, log, limits, log_end)
+    :no_reclose => was_closed
+      and (openings, closings) == (1, 0)
+      and is_held(episode, :open, limits.reclose_wait, log, limits, log_end)
+    :interrupted => was_closed and openings >= 1
+    :closed => was_until(log, :open, episode.start)
+      and (openings, closings) == (0, 1)
+      and episode.position == :closed
+    :chatter | :flicker | :unseen_change => (openings, closings) == (0, 0)
+    :planned_open | :planned_close | :unfinished | :unknown => true
+  }
+}
+
 // `log` is all the lines of the episode's breaker.
-pub spec fn is_true_to(episode: Episode, log: [Reading]) -> Bool {
-  is_position_at(log, episode.end, episode.position) and has_lines_for_counts(episode, log)
+pub spec fn is_true_to(episode: Episode, log: [Reading], limits: Limits, log_end: Moment) -> Bool {
+  is_position_at(log, episode.end, episode.position)
+    and has_lines_for_counts(episode, log)
+    and has_true_outcome(episode, log, limits, log_end)
 }
 
 // The breaker is still moving or unknown when the log ends.

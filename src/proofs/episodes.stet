@@ -66,3 +66,72 @@ proof fn operations_have_lines(run: [Movement], lines: [Int], log: [Reading], li
   run_has_lines(run, log, limits, :closing, :a, true)
   run_has_lines(run, log, limits, :closing, :b, false)
 }
+
+// Each of these movements is true and leads to the one after it, and the last leads to `next`.
+spec fn are_followed_by(
+  moves: [Movement],
+  next: Movement?,
+  log: [Reading],
+  limits: Limits,
+) -> Bool {
+  (every movement in moves { is_borne_out(movement, log, limits) })
+    and (every i in 1..moves.size { leads_to(moves[i - 1], moves[i], log, limits) })
+    and (moves.size == 0 or leads_to(moves[moves.size - 1], next, log, limits))
+}
+
+// Leaving out a flicker, or a first status, breaks no link between the other movements.
+proof fn passing_over_flicker(
+  moves: [Movement],
+  passed: Movement,
+  next: Movement?,
+  log: [Reading],
+  limits: Limits,
+) {
+  require are_followed_by(moves, passed, log, limits)
+  require is_borne_out(passed, log, limits), leads_to(passed, next, log, limits)
+  claim if passed.kind is :flicker | :first_status { are_followed_by(moves, next, log, limits) }
+  claim are_followed_by(moves + [passed], next, log, limits)
+}
+
+proof fn commands_change_no_motion(
+  moves: [Movement],
+  unmatched: [Movement],
+  log: [Reading],
+  limits: Limits,
+) {
+  require are_followed_by(unmatched, none, log, limits), moves.size == unmatched.size
+  require every i, movement in moves { movement.is_same_motion(unmatched[i]) }
+  claim follow_log(moves, log, limits)
+
+  prove every i, movement in moves { is_borne_out(movement, log, limits) } by {
+    prove is_borne_out(unmatched[i], log, limits)
+  }
+
+  prove every i, movement in moves { leads_to(movement, moves.get(i + 1), log, limits) } by {
+    prove leads_to(unmatched[i], unmatched.get(i + 1), log, limits)
+  }
+}
+
+// A single movement, or else a trip and the automatic operations after it, and one more movement.
+spec fn is_sequence(run: [Movement]) -> Bool {
+  run.size == 1
+    or (run.size > 1
+      and run[0].kind == :opening
+      and (every movement in run { movement.command is none })
+      and every i in 0..run.size - 1 { run[i].kind is :opening | :closing })
+}
+
+proof fn operations_alternate(run: [Movement], log: [Reading], limits: Limits) {
+  require is_sequence(run), every i in 1..run.size { leads_to(run[i - 1], run[i], log, limits) }
+
+  spec openings = run.count(movement => movement.kind == :opening)
+  spec closings = run.count(movement => movement.kind == :closing)
+  claim if run[0].kind == :opening and run[run.size - 1].kind is :opening | :closing {
+    openings >= 1 and openings == closings + Int(run[run.size - 1].kind == :opening)
+  }
+
+  if run.size > 1 {
+    operations_alternate(run[..run.size - 1], log, limits)
+    prove leads_to(run[run.size - 2], run[run.size - 1], log, limits)
+  }
+}
