@@ -26,7 +26,9 @@ fn given_commands(readings: [Reading], edit leftovers: List<Leftover>) -> List<R
       == in_readings(readings, n) + in_leftovers(old leftovers, n)
   }
 
-  claim every command in result { command.is_on and command.quality == :good }
+  claim every command in result {
+    command.is_on and command.quality == :good and readings.has(command)
+  }
 
   var commands = List<Reading>()
   for reading in readings {
@@ -40,7 +42,7 @@ fn given_commands(readings: [Reading], edit leftovers: List<Leftover>) -> List<R
   commands
 }
 
-spec fn was_ordered(movement: Movement, command: Reading, limits: Limits) -> Bool {
+pub spec fn was_ordered(movement: Movement, command: Reading, limits: Limits) -> Bool {
   command.quality == :good
     and command.is_on
     and (movement.kind, command.role) is (:opening, :open_command) | (:closing, :close_command)
@@ -69,7 +71,7 @@ pub fn match_commands(
   // A movement only gains a command that was really given, for that direction, just before it.
   claim every i, movement in moves {
     if movement.command is some(command) and (old moves)[i].command is none {
-      was_ordered(movement, command, limits)
+      was_ordered(movement, command, limits) and readings.has(command)
     }
   }
 

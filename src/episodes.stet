@@ -2,14 +2,18 @@
 part proofs/episodes
 
 import ./breakers { Breaker, Limits, Role }
-import ./commands { match_commands }
+import ./commands { match_commands, was_ordered }
 import ./leftovers { Leftover, in_leftovers, set_aside }
 import ./movements {
   Kind, Movement, Position, ends_in_doubt, follow_log, leads_to, in_movements, is_borne_out,
   lines_of,
 }
 import ./readings { Reading, in_readings }
-import ./rules { has_lines_for_counts, is_left_in_doubt, is_seen_change, is_true_to, seen_changes }
+import ./rules {
+  has_lines_for_counts, is_left_in_doubt, is_seen_change, is_true_to, seen_changes,
+  starts_with_change,
+}
+import ./timeline { is_news_in }
 
 pub type Outcome =
   | reclosed     // It opened, closed by itself and stayed closed.
@@ -50,10 +54,12 @@ fn summarize(
   require run.size > 0
   proved require every movement in run { is_borne_out(movement, log, breaker.limits) }
   claim every n: Int { result.lines.count_of(n) == in_movements(run, n) }
-  claim has_lines_for_counts(result, log)
+  claim has_lines_for_counts(result, log) and starts_with_change(result, log)
+  claim if run[0].command is some(command) { result.lines.has(command.line) }
 
   lines = run.flat_map(movement => movement.lines()).sorted()
   proof operations_have_lines(run, lines, log, breaker.limits)
+  proof first_lines_are_listed(run, lines)
 
   last = run[run.size - 1]
   Episode {
@@ -140,6 +146,7 @@ fn sequence_episode(
 ) -> Episode {
   require run.size > 0
   proved require is_sequence(run) and are_followed_by(run, next, log, breaker.limits)
+  proved require has_true_command(run[0], log, breaker.limits)
   claim every n: Int { result.lines.count_of(n) == in_movements(run, n) }
   claim result.breaker == breaker.name and is_true_to(result, log, breaker.limits, log_end)
   claim if ends_in_doubt(run, log_end) { is_left_in_doubt(result, log_end) }
@@ -155,6 +162,7 @@ fn sequence_episodes(
   log: ProofOnly<List<Reading>>,
 ) -> List<Episode> {
   proved require follow_log(moves, log, breaker.limits)
+  proved require every movement in moves { has_true_command(movement, log, breaker.limits) }
   claim every n: Int { in_episodes(result, n) == in_movements(moves, n) }
   claim every episode in result {
     episode.breaker == breaker.name and is_true_to(episode, log, breaker.limits, log_end)
@@ -230,6 +238,8 @@ pub fn find_episodes(
   log: ProofOnly<List<Reading>>,
 ) -> List<Episode> {
   proved require follow_log(movements, log, breaker.limits)
+  proved require every movement in movements { movement.command is none }
+  proved require every command in commands { is_news_in(log, command) }
   claim every n: Int {
     in_episodes(result, n) + in_leftovers(leftovers, n)
       == in_movements(movements, n) + in_readings(commands, n) + in_leftovers(old leftovers, n)

@@ -82,6 +82,29 @@ pub spec fn is_held(
     and stays(log, position, episode.end, episode.end + wait, limits)
 }
 
+// The episode starts at the time of one of its lines for the a or b contact.
+pub spec fn starts_with_change(episode: Episode, log: [Reading]) -> Bool {
+  any reading in log {
+    reading.role is :a | :b and reading.time == episode.start and episode.lines.has(reading.line)
+  }
+}
+
+// The episode lists a line in which that command was given, just before the breaker began to move,
+// and the movement was over within the travel time.
+pub spec fn answers_command(
+  episode: Episode,
+  command: Role,
+  log: [Reading],
+  limits: Limits,
+) -> Bool {
+  episode.end - episode.start <= limits.travel and any at, reading in log {
+    (reading.role, reading.is_on, reading.quality) == (command, true, :good)
+      and is_news_at(log, at)
+      and 0s <= episode.start - reading.time <= limits.command_wait
+      and episode.lines.has(reading.line)
+  }
+}
+
 pub spec fn has_true_outcome(
   episode: Episode,
   log: [Reading],
@@ -90,6 +113,11 @@ pub spec fn has_true_outcome(
 ) -> Bool {
   (openings, closings) = (episode.openings, episode.closings)
   was_closed = was_until(log, :closed, episode.start)
+  only_opened = was_closed and (openings, closings) == (1, 0) and episode.position == :open
+  only_closed = was_until(log, :open, episode.start)
+    and (openings, closings) == (0, 1)
+    and episode.position == :closed
+
   match episode.outcome {
     :reclosed => was_closed
       and closings >= 1
@@ -99,21 +127,21 @@ pub spec fn has_true_outcome(
       and closings >= 1
       and openings == closings + 1
       and is_held(episode, :open, limits.reclose_wait, log, limits, log_end)
-    :no_reclose => was_closed
-      and (openings, closings) == (1, 0)
-      and is_held(episode, :open, limits.reclose_wait, log, limits, log_end)
+    :no_reclose =>
+      only_opened and is_held(episode, :open, limits.reclose_wait, log, limits, log_end)
     :interrupted => was_closed and openings >= 1
-    :closed => was_until(log, :open, episode.start)
-      and (openings, closings) == (0, 1)
-      and episode.position == :closed
+    :planned_open => only_opened and answers_command(episode, :open_command, log, limits)
+    :planned_close => only_closed and answers_command(episode, :close_command, log, limits)
+    :closed => only_closed
     :chatter | :flicker | :unseen_change => (openings, closings) == (0, 0)
-    :planned_open | :planned_close | :unfinished | :unknown => true
+    :unfinished | :unknown => true
   }
 }
 
 // `log` is all the lines of the episode's breaker.
 pub spec fn is_true_to(episode: Episode, log: [Reading], limits: Limits, log_end: Moment) -> Bool {
   is_position_at(log, episode.end, episode.position)
+    and starts_with_change(episode, log)
     and has_lines_for_counts(episode, log)
     and has_true_outcome(episode, log, limits, log_end)
 }

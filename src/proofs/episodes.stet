@@ -135,3 +135,18 @@ proof fn operations_alternate(run: [Movement], log: [Reading], limits: Limits) {
     prove leads_to(run[run.size - 2], run[run.size - 1], log, limits)
   }
 }
+
+spec fn has_true_command(movement: Movement, log: [Reading], limits: Limits) -> Bool {
+  command = movement.command else return true
+  was_ordered(movement, command, limits) and is_news_in(log, command)
+}
+
+proof fn first_lines_are_listed(run: [Movement], lines: [Int]) {
+  require run.size > 0, is_permutation(lines, all_lines(run))
+  claim lines.has(run[0].changes[0].line)
+  claim if run[0].command is some(command) { lines.has(command.line) }
+
+  prove all_lines(run) == lines_of(run[0]) + all_lines(run[1..])
+  prove all_lines(run)[0] == run[0].changes[0].line
+  prove if run[0].command is some(command) { all_lines(run)[run[0].changes.size] == command.line }
+}
