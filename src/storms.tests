@@ -225,6 +225,96 @@ test "a log that ends with the contacts agreeing says so" (seed: u32) {
   }
 }
 
+// What a step says of its contact, or none if that can't be trusted.
+fn Step.state(self) -> Bool? {
+  if @mark == "BAD" { none } else { @is_on }
+}
+
+// The steps of A and B that don't repeat their contact's step before.
+fn news_in(steps: [Step]) -> List<Step> {
+  var news = List<Step>()
+  for step in steps.filter(step => step.contact is "A" | "B") {
+    if news.last_where(earlier => earlier.contact == step.contact) is some(previous)
+        and previous.state() == step.state() {
+      continue
+    }
+
+    news.push(step)
+  }
+
+  news
+}
+
+// When good lines alone took the breaker from one settled position to the other, and to which.
+fn operations_in(steps: [Step]) -> List<(Moment, Position)> {
+  news = news_in(steps)
+  var operations = List<(Moment, Position)>(), settled = position_at(steps, at(-1)), was_seen = true
+  for index, step in news {
+    if step.mark != "GOOD" { was_seen = false }
+    position = position_at(steps, at(step.ms)) else continue
+    if news.get(index + 1) is some(next) and next.ms - step.ms < 10 { continue }
+    if was_seen and settled is not none and settled != position {
+      operations.push((at(step.ms), position))
+    }
+
+    (settled, was_seen) = (position, true)
+  }
+
+  operations
+}
+
+test "each operation is counted once, in the episode that it falls in" (seed: u32, has_ties: Bool) {
+  // A status line with the time of a good one may be its copy, which operations_in can't tell.
+  steps = noise(seed, has_ties).map(step => if has_ties and step.mark == "STATUS" {
+    Step { ..step, mark: "GOOD" }
+  } else {
+    step
+  })
+
+  operations = operations_in(steps)
+  counted = condense_steps(steps).episodes.filter(e => e.openings + e.closings > 0)
+
+  expect counted.sum(e => e.openings + e.closings) == operations.size
+  for episode in counted {
+    own = operations.filter(((time, _)) => episode.start <= time <= episode.end)
+    expect episode.openings == own.count(((_, position)) => position == :open)
+    expect episode.closings == own.count(((_, position)) => position == :closed)
+  }
+}
+
+test "contacts that agree for longer than the travel time are never passed over" (seed: u32) {
+  steps = noise(seed, true)
+  (news, episodes) = (news_in(steps), condense_steps(steps).episodes)
+  for index, step in news {
+    (from, to) = (at(step.ms), at((news.get(index + 1) else steps[steps.size - 1]).ms))
+    if to - from > 100ms
+        and state_at(steps, "A", from) is some(a)
+        and state_at(steps, "B", from) == a {
+      expect episodes.any(
+        e => e.start <= from and to <= e.end and e.outcome is :unknown | :chatter | :unseen_change
+      )
+    }
+  }
+}
+
+test "an episode lasts from its first change to its last, or to the log's end" (seed: u32) {
+  steps = noise(seed, true)
+  for episode in condense_steps(steps).episodes {
+    changes = episode.lines.map(line => steps[line - 1]).filter(step => step.contact is "A" | "B")
+    expect episode.start == at(changes[0].ms)
+
+    last = at(changes[changes.size - 1].ms)
+    both_heard = ["A", "B"].all(contact => state_at(steps, contact, last) is not none)
+    if episode.position is :open | :closed {
+      expect episode.end == last
+    } else if both_heard {
+      expect episode.end == at(steps[steps.size - 1].ms)
+    } else {
+      expect episode.end == last or episode.end == at(steps[steps.size - 1].ms)
+    }
+  }
+}
+
 // Says whether the breaker rested in that position, for long enough to settle, within the span.
 fn rested(steps: [Step], position: Position, start: Moment, span: Duration) -> Bool {
   steps.any(step => {
