@@ -116,9 +116,9 @@ test "a storm's story is told back" (incidents: List<Incident>, seed: u32) {
 const pauses = [1, 9, 10, 40, 40, 40, 100, 101, 1000, 2000, 20_000, 20_001, 60_000, 60_001]
 const contacts = ["A", "B", "A", "B", "A", "B", "OPEN", "CLOSE"]
 
-data Step { ms: Int, contact: Text, is_on: Bool, mark: Text }
+pub data Step { ms: Int, contact: Text, is_on: Bool, mark: Text }
 
-fn noise(seed: u32, allow_ties: Bool) -> List<Step> {
+pub fn noise(seed: u32, allow_ties: Bool) -> List<Step> {
   var rng = random.new(seed), steps = List<Step>(), ms = 0, on = Set.of(["A"])
   for _ in 0..rng.below(80) {
     // Most movements are completed in time, or hardly any log would have a clean reclosure.
@@ -148,7 +148,7 @@ fn noise(seed: u32, allow_ties: Bool) -> List<Step> {
   steps
 }
 
-fn condense_steps(steps: [Step]) -> Condensed {
+pub fn condense_steps(steps: [Step]) -> Condensed {
   lines = steps.map(s => "{s.ms} {s.contact} {if s.is_on { "ON" } else { "OFF" }} {s.mark}")
   condensed(log_of(lines.join(";")))
 }
