@@ -50,3 +50,14 @@ awk "$line"' BEGIN {
     line(t, "B0", "OFF"); line(t + 40, "A0", "ON"); line(t + 500, "A0", "OFF"); line(t + 540, "B0", "ON")
   }
 }' | expect_episodes 1 unknown
+
+# A recorder whose clock has stopped: 200,001 changes with one time leave the contacts agreeing.
+awk "$line"' BEGIN {
+  line(0, "B0", "ON")
+  for (i = 0; i <= 200000; i++) line(0, "A0", i % 2 ? "ON" : "OFF")
+  line(0, "B0", "OFF")
+}' | "$PROGRAM" table --json > out
+if [ "$(grep -c '"record":"episode"' out)" -ne 1 ] || ! grep -q '"position":"moving"' out; then
+  echo "expected one episode that's moving, but got: $(head -c 500 out)"
+  exit 1
+fi
