@@ -7,7 +7,7 @@ import ./movements { find_movements }
 import ./readings { Reading, drop_repeats, in_readings }
 import ./rules { by_time, is_left_in_doubt, is_true_to, latest_time, readings_for }
 import ./timeline {
-  contacts_agree, contact_lines, contact_lines_keep_levels, contact_lines_keep_order,
+  contact_lines, contact_lines_keep_levels, contact_lines_keep_order, contacts_agree,
 }
 
 // Episodes are in order of their start, and leftovers in order of their line.

@@ -5,13 +5,12 @@ import ./breakers { Breaker, Limits, Role }
 import ./commands { match_commands, was_ordered }
 import ./leftovers { Leftover, in_leftovers, set_aside }
 import ./movements {
-  Kind, Movement, Position, ends_in_doubt, follow_log, leads_to, in_movements, is_borne_out,
+  Kind, Movement, Position, ends_in_doubt, follow_log, in_movements, is_borne_out, leads_to,
   lines_of,
 }
 import ./readings { Reading, in_readings }
 import ./rules {
-  has_lines_for_counts, is_left_in_doubt, is_seen_change, is_true_to, seen_changes,
-  starts_with_change,
+  has_lines_for_counts, is_left_in_doubt, is_true_to, seen_changes, starts_with_change,
 }
 import ./timeline { is_news_in }
 
@@ -176,6 +175,8 @@ fn sequence_episodes(
   for at in 0..moves.size {
     invariant 0 <= first <= at and (at < moves.size or first == at)
     invariant every n: Int { in_episodes(episodes, n) == in_movements(moves[..first], n) }
+
+    // Only a reclosing sequence grows beyond one movement.
     invariant at == moves.size or is_sequence(moves[first..at + 1])
 
     run = moves[first..at + 1]
@@ -229,6 +230,7 @@ fn chatter_episodes(
   episodes
 }
 
+// `log` is all of the breaker's readings, which the claims judge the episodes by.
 pub fn find_episodes(
   breaker: Breaker,
   movements: [Movement],
@@ -266,8 +268,6 @@ pub fn find_episodes(
 
     invariant are_followed_by(moves, movements.get(at), log, breaker.limits)
 
-    proof passing_over_flicker(moves, movement, movements.get(at + 1), log, breaker.limits)
-
     match movement.kind {
       :flicker => flickers.push(movement)
       :first_status => set_aside(movement.lines(), :first_status, edit leftovers)
@@ -275,8 +275,6 @@ pub fn find_episodes(
     }
   }
 
-  spec unmatched = moves
   match_commands(edit moves, commands, breaker.limits, edit leftovers)
-  proof commands_change_no_motion(moves, unmatched, log, breaker.limits)
   sequence_episodes(breaker, moves, log_end, log) + chatter_episodes(breaker, flickers, log)
 }

@@ -4,9 +4,8 @@ part proofs/movements
 import ./breakers { Limits, Role }
 import ./readings { Level, Reading, in_readings }
 import ./timeline {
-  are_changes_of, contacts_agree, is_news_in, is_position_at, last_level, level_at, level_at_first,
-  level_by_end, level_by_prefix, changes_within, is_news_at, stated_level, stays, stays_at,
-  unmentioned, was_until,
+  are_changes_of, changes_within, contacts_agree, is_news_in, is_position_at, last_level, level_at,
+  level_at_first, level_by_end, level_by_prefix, stays, stays_at, unmentioned, was_until,
 }
 
 pub type Position = open | closed | moving | unknown
@@ -207,7 +206,7 @@ pub spec fn leads_to(movement: Movement, next: Movement?, log: [Reading], limits
       })
 }
 
-// Each is true, and none is missing but flickers.
+// Each movement is true, and the breaker does no more than chatter between them.
 pub spec fn follow_log(movements: [Movement], log: [Reading], limits: Limits) -> Bool {
   every at, movement in movements {
     is_borne_out(movement, log, limits) and leads_to(movement, movements.get(at + 1), log, limits)
@@ -222,6 +221,8 @@ pub spec fn ends_in_doubt(movements: [Movement], log_end: Moment) -> Bool {
     and last.end == log_end
 }
 
+// `changes` are those of one breaker's a and b contacts, in time order and without repeats. `log`
+// is all of its readings, which the claims judge the movements by.
 pub fn find_movements(
   changes: [Reading],
   limits: Limits,
@@ -235,11 +236,9 @@ pub fn find_movements(
   claim if contacts_agree(log, log_end) { ends_in_doubt(result, log_end) }
 
   var before = Contacts { a: starting_level(changes, :a), b: starting_level(changes, :b) }
-  proof contacts_between(changes, log, 0, log_end)
   var after = before, first = 0, movements = List<Movement>()
 
   for at, change in changes {
-    invariant 0 <= first <= at and (at < changes.size or first == at)
     invariant every n: Int {
       in_movements(movements, n) == in_readings(changes[..first], n)
     }

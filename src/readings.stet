@@ -6,7 +6,7 @@ import ./event_log { Quality }
 import ./leftovers { Leftover, in_leftovers }
 import ./timeline {
   in_time_order, is_news_at, is_news_in, last_level, level_at, level_at_first, level_by,
-  level_by_end, level_by_prefix, stated_level, unmentioned,
+  level_by_prefix, stated_level,
 }
 
 pub data Reading { line: Int, time: Moment, role: Role, is_on: Bool, quality: Quality }

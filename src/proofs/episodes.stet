@@ -21,13 +21,6 @@ proof fn operation_has_line(
   require is_borne_out(movement, log, limits)
   claim seen_changes(log, lines_of(movement), role, is_on)
     >= Int(moves_contact(movement.kind, role, is_on))
-
-  if moves_contact(movement.kind, role, is_on) {
-    at = movement.changes.find_where(change => change.role == role and change.is_on == is_on)
-      else -1
-    prove at >= 0
-    prove is_seen_change(log, lines_of(movement)[at], role, is_on)
-  }
 }
 
 proof fn run_has_lines(
@@ -46,7 +39,6 @@ proof fn run_has_lines(
   if run.last() is some(last) {
     run_has_lines(run[..run.size - 1], log, limits, kind, role, is_on)
     operation_has_line(last, log, limits, role, is_on)
-    prove all_lines(run) == all_lines(run[..run.size - 1]) + lines_of(last)
   }
 }
 
@@ -79,39 +71,6 @@ spec fn are_followed_by(
     and (moves.size == 0 or leads_to(moves[moves.size - 1], next, log, limits))
 }
 
-// Leaving out a flicker, or a first status, breaks no link between the other movements.
-proof fn passing_over_flicker(
-  moves: [Movement],
-  passed: Movement,
-  next: Movement?,
-  log: [Reading],
-  limits: Limits,
-) {
-  require are_followed_by(moves, passed, log, limits)
-  require is_borne_out(passed, log, limits), leads_to(passed, next, log, limits)
-  claim if passed.kind is :flicker | :first_status { are_followed_by(moves, next, log, limits) }
-  claim are_followed_by(moves + [passed], next, log, limits)
-}
-
-proof fn commands_change_no_motion(
-  moves: [Movement],
-  unmatched: [Movement],
-  log: [Reading],
-  limits: Limits,
-) {
-  require are_followed_by(unmatched, none, log, limits), moves.size == unmatched.size
-  require every i, movement in moves { movement.is_same_motion(unmatched[i]) }
-  claim follow_log(moves, log, limits)
-
-  prove every i, movement in moves { is_borne_out(movement, log, limits) } by {
-    prove is_borne_out(unmatched[i], log, limits)
-  }
-
-  prove every i, movement in moves { leads_to(movement, moves.get(i + 1), log, limits) } by {
-    prove leads_to(unmatched[i], unmatched.get(i + 1), log, limits)
-  }
-}
-
 // A single movement, or else a trip and the automatic operations after it, and one more movement.
 spec fn is_sequence(run: [Movement]) -> Bool {
   run.size == 1
@@ -130,10 +89,7 @@ proof fn operations_alternate(run: [Movement], log: [Reading], limits: Limits) {
     openings >= 1 and openings == closings + Int(run[run.size - 1].kind == :opening)
   }
 
-  if run.size > 1 {
-    operations_alternate(run[..run.size - 1], log, limits)
-    prove leads_to(run[run.size - 2], run[run.size - 1], log, limits)
-  }
+  if run.size > 1 { operations_alternate(run[..run.size - 1], log, limits) }
 }
 
 spec fn has_true_command(movement: Movement, log: [Reading], limits: Limits) -> Bool {
@@ -145,8 +101,4 @@ proof fn first_lines_are_listed(run: [Movement], lines: [Int]) {
   require run.size > 0, is_permutation(lines, all_lines(run))
   claim lines.has(run[0].changes[0].line)
   claim if run[0].command is some(command) { lines.has(command.line) }
-
-  prove all_lines(run) == lines_of(run[0]) + all_lines(run[1..])
-  prove all_lines(run)[0] == run[0].changes[0].line
-  prove if run[0].command is some(command) { all_lines(run)[run[0].changes.size] == command.line }
 }

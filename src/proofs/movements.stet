@@ -28,7 +28,10 @@ proof fn contacts_between(changes: [Reading], log: [Reading], count: Int, time: 
   if is_between(changes, count, time) {
     level_by_prefix(changes, count, :a, time)
     level_by_prefix(changes, count, :b, time)
+
+    // Every change that has been made is at or before that time.
     level_by_end(changes[..count], :a, time)
+    level_by_end(changes[..count], :b, time)  // The same goes for the other contact.
   }
 }
 
@@ -80,9 +83,6 @@ proof fn next_change_is_news(
   change = changes[count]
   contacts_between(changes, log, count, time)
   unmentioned(changes[..count], change.role)
-  prove is_news_at(changes, count)
-  prove stated_level(change) != level_after(changes, count, change.role)
-  prove log.has(change)
 }
 
 spec fn is_brief(changes: [Reading], limits: Limits) -> Bool {
@@ -106,17 +106,15 @@ proof fn flicker_stays(
   claim stays_at(log, position, time, limits)
 
   count = changes.find_where(change => change.time > time) else changes.size
-  prove first < count < end and is_between(changes, count, time)
-  prove every at in first..count {
-    changes[first..end][at - first].quality == :good and changes[at].quality == :good
-  }
 
-  prove changes[first..end][count - first].time - changes[first..end][count - first - 1].time
-    <= max(limits.travel, limits.chatter_gap)
   contacts_between(changes, log, count, time)
   good_changes_keep_trust(changes, first, count, :a)
   good_changes_keep_trust(changes, first, count, :b)
+
+  // At rest, the next change comes before the breaker has settled.
   next_change_is_news(changes, log, count, time, limits.settle - 1us)
+
+  // Otherwise it comes within the longest pause that a flicker may have.
   next_change_is_news(changes, log, count, time, max(limits.travel, limits.chatter_gap))
 }
 
