@@ -20,6 +20,14 @@ test "the breaker has to start moving within the wait, and not before the comman
   expect outcomes("1000 OPEN ON; {opens(each(999, 3001))}") == [:no_reclose]
 }
 
+test "a command in the movement's first millisecond is in time, whichever line comes first" {
+  expect outcomes("1000 A OFF; 1000 OPEN ON; 1040 B ON") == [:planned_open]
+}
+
+test "a good line after a bad one gives the command again" {
+  expect outcomes("0 OPEN ON; 5000 OPEN ON BAD; 9000 OPEN ON; {opens(9100)}") == [:planned_open]
+}
+
 test "only a good line that turns the right contact on is a command" {
   line = each("OPEN ON STATUS", "OPEN ON BAD", "OPEN OFF", "CLOSE ON")
   expect outcomes("0 {line}; {opens(100)}") == [:no_reclose]
