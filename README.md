@@ -79,11 +79,22 @@ An episode lasts from its first change to its last, or to the log's end if the b
 | `idle_command` | has a command's contact going off, or only reports its state |
 
 ## What's proved, and what's tested
-These are proved for every input:
-- Every line's number is in exactly one episode or among the leftovers. Printing them is only tested.
-- A movement that ends with the two contacts agreeing has the position moving or unknown. Following the contacts' states through the log is only tested.
-- An opening or a closing is made only of `GOOD` lines, and has a change of each contact. So a `STATUS` line, or one contact's chatter, never makes one. Spotting a repeated line that's marked `GOOD` is only tested.
-- A sequence of movements is called reclosed only if it began with an opening and ended closed, and a lockout only if it has a closing and ended open. In both, the log goes on for the whole time limit, and the next movement doesn't begin within it. Splitting the log into sequences is only tested.
-- A sequence is called planned only if it was matched with a command, and a match takes a `GOOD` command for that direction, at most `command_wait` before the movement.
+These are proved of the episodes and leftovers that `condense` returns, for every table and every log:
+- **Lines.** Every line's number is in exactly one episode or among the leftovers.
+- **Positions.** An episode's position is `open` or `closed` exactly when its breaker's lines say so at the episode's end. If the contacts agree then, it's `moving` or `unknown`. And if they agree when the log ends, the breaker has an episode that lasts until then, as moving or unknown.
+- **Counts.** For each opening or closing that an episode counts, it lists a `GOOD` line of each contact that goes that way, and that differs from that contact's line before it. So a `STATUS` line, a line that repeats the one before it, or one contact's chatter never makes an operation. Chatter, a flicker and an unseen change count none.
+- **Verdicts.** A `reclosed`, `lockout` or `no_reclose` episode began with the breaker closed. A reclosure has as many closings as openings, a lockout has one closing fewer, and both have at least one. A `no_reclose` has one opening alone. The log goes on for the whole of `reclaim` or `reclose_wait`, and the breaker stays closed after a reclosure, and open after the other two. That allows for chatter: no contact is untrusted, it never holds the other position for `settle`, and its contacts never sit in agreement for longer than both `travel` and `chatter_gap`.
+- **Planned switching.** A `planned_open` is one opening, from closed to open within `travel`. It lists a `GOOD` line that turned that breaker's `open_command` on, at most `command_wait` before the change that the episode starts with. The same goes for `planned_close`, the other way round.
 
-The rest is only tested, including the two file formats, the durations and counts, and that each kind of episode is found when it happens. The tests have cases at each time limit, generated storms whose outcomes are known, generated noise, and a log of a million lines. That takes under a second and about 150 MB, since the whole log is held in memory.
+The claims are on `condense` in [src/condense.stet](src/condense.stet). [src/rules.stet](src/rules.stet) has their terms, and [src/timeline.stet](src/timeline.stet) defines what the lines say at a given time: a contact is as its latest line has it, and before a first line that's `GOOD` it was in the other state.
+
+The proofs stop there, and these are only tested:
+- Reading the table and each line's columns, and printing the report. The claims take the parsers' answers as given.
+- That what happened is reported. The claims rule out a false verdict or too high a count, but they would allow `unknown` in place of any verdict, or an operation that's missed. That includes reporting contacts that agree for too long in the middle of the log.
+- That a replay of earlier lines changes no episode. A replayed `GOOD` line can differ from the one before it, if its contact changed twice in that millisecond.
+- That a closing which answers a command isn't taken for an automatic attempt.
+- Where one episode ends and the next begins, and so the durations. Also the choice between `moving` and `unknown` or `chatter` and `flicker`, each leftover's reason, and the order of the records.
+
+The tests have cases at each time limit, generated storms whose outcomes are known, and generated noise with ties and bounces. On the noise, the counts are compared with a plain model, and both reports are read back. A log of a million lines takes under a second and about 150 MB, since the whole log is held in memory.
+
+No rule relies on a check at run time. It isn't proved that the command never panics.
