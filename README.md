@@ -91,7 +91,7 @@ The claims are on `condense` in [src/condense.stet](src/condense.stet). [src/rul
 The proofs stop there, and these are only tested:
 - Reading the table and each line's columns, and printing the report. The claims take the parsers' answers as given.
 - That what happened is reported. The claims rule out a false verdict or too high a count, but they would allow `unknown` in place of any verdict, or an operation that's missed. That includes reporting contacts that agree for too long in the middle of the log.
-- That a replay of earlier lines changes no episode. A replayed `GOOD` line can differ from the one before it, if its contact changed twice in that millisecond.
+- That replaying the log from an earlier line changes no episode. A replayed `GOOD` line can differ from the one before it, if its contact changed twice in that millisecond.
 - That a closing which answers a command isn't taken for an automatic attempt.
 - Where one episode ends and the next begins, and so the durations. Also the choice between `moving` and `unknown` or `chatter` and `flicker`, each leftover's reason, and the order of the records.
 
