@@ -74,6 +74,18 @@ test "doubt before the verdict makes the outcome unknown" {
   expect outcomes(opens(0) + closes(500) + doubt) == [:unknown]
 }
 
+test "doubt partway through a lockout doesn't break it into other outcomes" {
+  script = each(
+    // A bad line comes during the trip, after it, or after the attempt.
+    "0 A OFF; 40 B ON; 45 B ON BAD; 60 B ON;" + closes(500) + opens(900),
+    opens(0) + "200 B ON BAD; 210 B ON STATUS;" + closes(500) + opens(900),
+    opens(0) + closes(500) + "700 A ON BAD; 710 A ON STATUS;" + opens(900),
+    // The first attempt trips again before it has settled.
+    opens(0) + closes(500) + opens(545) + closes(15_000) + opens(15_100),
+  )
+  expect outcomes(script) == [:unknown]
+}
+
 test "a change while the link was down is reported, and isn't an operation" {
   script = closes(0) + "5000 A ON BAD; 90000 A OFF STATUS; 90000 B ON STATUS"
   expect episodes_of(script, 1_000_000).map(e => (e.outcome, e.position, e.openings))
