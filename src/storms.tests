@@ -8,10 +8,13 @@ import ./movements { Position }
 
 type Attempts = Int where 1 <= it <= 4
 
+// Ways for a contact to put the position in doubt, while the breaker stays where it is.
+type Doubt = bad_line | stale_status | sticks
+
 // Each of these begins and ends with North closed.
 type Incident =
-  | passing_fault(Attempts)
-  | lasting_fault(Attempts)
+  | passing_fault(Attempts, Doubt?)
+  | lasting_fault(Attempts, Doubt?)
   | maintenance
   | loose_contact(is_a: Bool)
   | stuck_contact
@@ -55,22 +58,47 @@ fn Story.switch(edit self, is_opening: Bool) {
   @write(1, 500, "{command} OFF")
 }
 
-fn Story.fault(edit self, attempts: Int, lasts: Bool) {
-  start = @operate(1, 1000, true)
-  for attempt in 1..=attempts {
-    _ = @operate(10, 20_000, false)
-    if lasts or attempt < attempts { _ = @operate(10, 60_000, true) }
+// Returns when the doubt began.
+fn Story.cast_doubt(edit self, doubt: Doubt, is_open: Bool) -> Int {
+  contact = if @rng.below(2) == 0 { "A" } else { "B" }
+  (away, back) = if (contact == "B") == is_open { ("OFF", "ON") } else { ("ON", "OFF") }
+  (mark, least) = match doubt {
+    :bad_line => ("BAD", 1)
+    :stale_status => ("STATUS", 1)
+    :sticks => ("GOOD", 1001)
   }
 
-  @conclude(if lasts { :lockout } else { :reclosed }, attempts + Int(lasts), attempts, start)
+  @write(10, 20_000, "{contact} {away} {mark}")
+  start = @now
+  @write(least, if @rng.below(2) == 0 { least + 99 } else { 50_000 }, "{contact} {back}")
+  start
+}
+
+fn Story.fault(edit self, attempts: Int, lasts: Bool, doubt: Doubt?) {
+  operations = 2 * attempts + Int(lasts)
+  doubt_after = 1 + @rng.below(operations)
+  start = @operate(1, 1000, true)
+  for done in 1..=operations {
+    is_open = done % 2 == 1
+    var wait = if is_open { 20_000 } else { 60_000 }
+    if done == doubt_after and doubt is some(kind) {
+      began = @cast_doubt(kind, is_open)
+      if not is_open { wait -= @now - began }
+    }
+
+    if done < operations { _ = @operate(10, wait, not is_open) }
+  }
+
+  outcome: Outcome = if doubt is not none { :unknown } else if lasts { :lockout } else { :reclosed }
+  @conclude(outcome, attempts + Int(lasts), attempts, start)
 }
 
 fn Story.tell(edit self, incident: Incident) {
   @now += 61_000
   match incident {
-    :passing_fault(attempts) => @fault(attempts, false)
-    :lasting_fault(attempts) => {
-      @fault(attempts, true)
+    :passing_fault(attempts, doubt) => @fault(attempts, false, doubt)
+    :lasting_fault(attempts, doubt) => {
+      @fault(attempts, true, doubt)
       @switch(false)
     }
     :maintenance => {
@@ -331,5 +359,15 @@ test "a reclosure stayed closed, and a lockout stayed open" (seed: u32) {
     if episode.outcome is :lockout | :no_reclose {
       expect not rested(steps, :closed, episode.end, 20s)
     }
+  }
+}
+
+test "a closing that may have been an automatic attempt is never called anything else" (seed: u32) {
+  // With no commands, only a whole wait spent open and trusted rules an attempt out.
+  steps = noise(seed, false).filter(step => step.contact is "A" | "B")
+  for episode in condense_steps(steps).episodes.filter(e => e.outcome == :closed) {
+    since = episode.start - 20s
+    expect not rested(steps, :closed, since, 20s)
+    expect not steps.any(step => step.mark == "BAD" and since <= at(step.ms) <= episode.start)
   }
 }
