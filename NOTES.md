@@ -23,7 +23,8 @@
 - A contact with a `BAD` line stays untrusted until its next `GOOD` or `STATUS` line. A gap in the link with no `BAD` line can't be seen, so it counts as time in which nothing happened.
 - Each wait runs from the last change of one movement to the first change of the next, and one that's exactly at its limit is within it.
 - There's no limit on the number of attempts. Any closing within `reclose_wait` that has no command is taken as one.
-- An operation that takes longer than `travel` is counted, and its sequence goes on, but the outcome is `unknown`. So is that of a sequence in which a bad line, or a status line with news, comes before the verdict.
+- An operation that takes longer than `travel` is counted, and its sequence goes on, but the outcome is `unknown`. The same goes for a sequence that has doubt before its verdict: a bad line, a status line with news, or contacts that neither operate nor just flicker.
+- After doubt that leaves the breaker open, a closing with no command within `reclose_wait` joins that `unknown` episode, even if no trip was seen. If doubt in a sequence leaves it closed, an opening joins within `reclaim` of when the doubt began.
 - Chatter and flickers get records of their own, which may overlap a reclosing sequence and don't extend it. A flicker that outlasts `travel` and isn't part of chatter is `unknown`.
 - If one contact holds a change while the other flutters too fast to settle, the episode is `unknown` and not chatter, since the breaker may have operated.
 - Only the latest command before a movement counts, and only for that movement. A command in the same millisecond as the movement's start is in time, whichever line comes first. A command's contact has to go off, or be marked `BAD`, before it can give another. Its line is in the episode, which still starts when the breaker moves.

@@ -76,18 +76,23 @@ fn summarize(
 // The last moment at which another movement would carry on the reclosing sequence that this one
 // is in. It's none if nothing can.
 fn deadline_after(movement: Movement, limits: Limits) -> Moment? {
-  match movement.kind {
-    :opening => movement.end + limits.reclose_wait
-    :closing => movement.end + limits.reclaim
-    :flicker | :first_status | :unseen_change | :under_way | :unclear => none
+  match movement.position {
+    :open => movement.end + limits.reclose_wait
+    :closed if movement.kind == :closing => movement.end + limits.reclaim
+    // Time in doubt counts toward the reclaim, or a long outage would swallow the next fault.
+    :closed => movement.start() + limits.reclaim
+    :moving | :unknown => none
   }
 }
 
 fn carries_on_sequence(run: [Movement], next: Movement, limits: Limits) -> Bool {
   require run.size > 0
 
-  is_trip = run[0].kind == :opening and run[0].command is none
-  if not is_trip or next.command is not none { return false }
+  if run[0].command is not none or next.command is not none { return false }
+
+  // Doubt that's followed by a closing may have hidden the trip.
+  may_be_trip = run[0].kind == :opening or (run.get(1) else next).kind == :closing
+  if not may_be_trip { return false }
   deadline_after(run[run.size - 1], limits) is some(deadline) and next.start() <= deadline
 }
 
@@ -121,9 +126,11 @@ fn sequence_outcome(run: [Movement], next: Movement?, limits: Limits, log_end: M
   last = run[run.size - 1]
   if run.size == 1 and last.kind == :unseen_change { return :unseen_change }
   if run.any(movement => movement.is_slow) { return :unknown }
+  if not run[..run.size - 1].all(movement => movement.is_operation()) { return :unknown }
   if last.kind == :under_way { return :unfinished }
+  if not last.is_operation() { return :unknown }
 
-  deadline = deadline_after(last, limits) else return :unknown
+  deadline = deadline_after(last, limits) else panic("an operation leaves the breaker at rest")
   is_open = last.kind == :opening
   if last.command is not none {
     return if is_open { :planned_open } else { :planned_close }

@@ -86,6 +86,19 @@ test "doubt partway through a lockout doesn't break it into other outcomes" {
   expect outcomes(script) == [:unknown]
 }
 
+test "a closing soon after doubt may be an attempt" {
+  doubt = "0 A ON STATUS; 0 B OFF STATUS; 5000 A OFF STATUS; 5000 B ON STATUS;"
+  expect outcomes(doubt + closes(25_000)) == [:unknown]
+  expect outcomes(doubt + closes(25_001)) == [:unseen_change, :closed]
+  expect outcomes(doubt + "6000 A ON STATUS; 6000 B OFF STATUS") == [:unseen_change, :unseen_change]
+}
+
+test "an outage doesn't swallow a fault that comes after the reclaim time" {
+  outage = opens(0) + "1000 A OFF BAD; 50000 A ON STATUS; 50000 B OFF STATUS;"
+  expect outcomes(outage + opens(61_000)) == [:unknown]
+  expect outcomes(outage + opens(61_001)) == [:unknown, :no_reclose]
+}
+
 test "a change while the link was down is reported, and isn't an operation" {
   script = closes(0) + "5000 A ON BAD; 90000 A OFF STATUS; 90000 B ON STATUS"
   expect episodes_of(script, 1_000_000).map(e => (e.outcome, e.position, e.openings))

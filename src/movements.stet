@@ -135,6 +135,8 @@ fn Movement.of(take span: Span, limits: Limits) -> Movement {
 
 pub fn Movement.start(self) -> Moment { @changes[0].time }
 
+pub fn Movement.is_operation(self) -> Bool { @kind is :opening | :closing }
+
 pub spec fn Movement.is_same_motion(self, other: Movement) -> Bool {
   (@changes, @end, @kind, @position, @is_slow)
     == (other.changes, other.end, other.kind, other.position, other.is_slow)

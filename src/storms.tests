@@ -353,7 +353,11 @@ fn rested(steps: [Step], position: Position, start: Moment, span: Duration) -> B
 }
 
 test "a reclosure stayed closed, and a lockout stayed open" (seed: u32) {
-  steps = noise(seed, true)
+  // Few reclosures get past the noise's bad lines and commands, so it's also tried without them.
+  drawn = noise(seed, true)
+  trusted =
+    drawn.filter(step => step.contact is "A" | "B").map(step => Step { ..step, mark: "GOOD" })
+  steps = each(drawn, trusted)
   for episode in condense_steps(steps).episodes {
     if episode.outcome == :reclosed { expect not rested(steps, :open, episode.end, 1m) }
     if episode.outcome is :lockout | :no_reclose {

@@ -71,13 +71,12 @@ spec fn are_followed_by(
     and (moves.size == 0 or leads_to(moves[moves.size - 1], next, log, limits))
 }
 
-// A single movement, or else a trip and the automatic operations after it, and one more movement.
+// A single movement, or else several that no operator asked for. Those begin with a trip or doubt.
 spec fn is_sequence(run: [Movement]) -> Bool {
   run.size == 1
     or (run.size > 1
-      and run[0].kind == :opening
-      and (every movement in run { movement.command is none })
-      and every i in 0..run.size - 1 { run[i].kind is :opening | :closing })
+      and run[0].kind != :closing
+      and every movement in run { movement.command is none })
 }
 
 proof fn operations_alternate(run: [Movement], log: [Reading], limits: Limits) {
@@ -85,7 +84,7 @@ proof fn operations_alternate(run: [Movement], log: [Reading], limits: Limits) {
 
   spec openings = run.count(movement => movement.kind == :opening)
   spec closings = run.count(movement => movement.kind == :closing)
-  claim if run[0].kind == :opening and run[run.size - 1].kind is :opening | :closing {
+  claim if run[0].kind == :opening and (every movement in run { movement.is_operation() }) {
     openings >= 1 and openings == closings + Int(run[run.size - 1].kind == :opening)
   }
 
