@@ -24,8 +24,13 @@ test "a command in the movement's first millisecond is in time, whichever line c
   expect outcomes("1000 A OFF; 1000 OPEN ON; 1040 B ON") == [:planned_open]
 }
 
-test "a good line after a bad one gives the command again" {
-  expect outcomes("0 OPEN ON; 5000 OPEN ON BAD; 9000 OPEN ON; {opens(9100)}") == [:planned_open]
+test "a command that's repeated after an outage doesn't hide a lockout" {
+  lockout = opens(9100) + closes(9600) + opens(9700)
+  expect outcomes("0 OPEN ON; 5000 OPEN ON BAD; 9000 OPEN ON; {lockout}") == [:lockout]
+}
+
+test "a contact that was off before an outage can give a command after it" {
+  expect outcomes("0 OPEN OFF; 5000 OPEN OFF BAD; 9000 OPEN ON; {opens(9100)}") == [:planned_open]
 }
 
 test "only a good line that turns the right contact on is a command" {
