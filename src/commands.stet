@@ -19,6 +19,20 @@ fn answers(movement: Movement, command: Reading, limits: Limits) -> Bool {
     and 0s <= movement.start() - command.time <= limits.command_wait
 }
 
+// Whether the last of these lines that can be trusted has the contact on.
+spec fn is_left_on(readings: [Reading], role: Role) -> Bool {
+  last = readings.last() else return false
+  if last.role == role and last.quality != :bad { return last.is_on }
+  is_left_on(readings[..readings.size - 1], role)
+}
+
+// The command is one of the readings, and its contact wasn't on already.
+spec fn is_fresh(command: Reading, readings: [Reading]) -> Bool {
+  any at, reading in readings {
+    reading == command and not is_left_on(readings[..at], reading.role)
+  }
+}
+
 // Returns the readings that give a command.
 fn given_commands(readings: [Reading], edit leftovers: List<Leftover>) -> List<Reading> {
   claim every n: Int {
@@ -27,7 +41,7 @@ fn given_commands(readings: [Reading], edit leftovers: List<Leftover>) -> List<R
   }
 
   claim every command in result {
-    command.is_on and command.quality == :good and readings.has(command)
+    command.is_on and command.quality == :good and is_fresh(command, readings)
   }
 
   var commands = List<Reading>()
@@ -71,7 +85,7 @@ pub fn match_commands(
   // A movement only gains a command that was really given, for that direction, just before it.
   claim every i, movement in moves {
     if movement.command is some(command) and (old moves)[i].command is none {
-      was_ordered(movement, command, limits) and readings.has(command)
+      was_ordered(movement, command, limits) and is_fresh(command, readings)
     }
   }
 

@@ -199,6 +199,22 @@ test "replaying the log from any line changes no episode" (seed: u32, skip: u8, 
   expect condense_steps(steps + replay).episodes == condense_steps(steps).episodes
 }
 
+test "an outage of a command's contact changes no episode" (seed: u32, is_marked: Bool) {
+  // At each line of A or B, both command contacts go bad, and are then repeated as they were.
+  steps = noise(seed, false)
+  var outages = List<Step>()
+  for index, step in steps {
+    if step.contact is "OPEN" | "CLOSE" { continue }
+    for contact in ["OPEN", "CLOSE"] {
+      last = steps[..index].last_where(s => s.contact == contact and s.mark != "BAD") else continue
+      outages.push(Step { ..last, ms: step.ms, mark: "BAD" })
+      outages.push(Step { ..last, ms: step.ms, mark: if is_marked { "STATUS" } else { "GOOD" } })
+    }
+  }
+
+  expect condense_steps(steps + outages).episodes == condense_steps(steps).episodes
+}
+
 test "status lines alone make no operation" (seed: u32) {
   steps = noise(seed, true).map(step => Step { ..step, mark: "STATUS" })
   expect condense_steps(steps).episodes.all(e => e.openings + e.closings == 0)
