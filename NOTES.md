@@ -27,7 +27,7 @@
 - After doubt that leaves the breaker open, a closing with no command within `reclose_wait` joins that `unknown` episode, even if no trip was seen. If doubt in a sequence leaves it closed, an opening joins within `reclaim` of when the doubt began.
 - Chatter and flickers get records of their own, which may overlap a reclosing sequence and don't extend it. A flicker that outlasts `travel` and isn't part of chatter is `unknown`.
 - If one contact holds a change while the other flutters too fast to settle, the episode is `unknown` and not chatter, since the breaker may have operated.
-- Only the latest command before a movement counts, and only for that movement. A command in the same millisecond as the movement's start is in time, whichever line comes first. A command's contact has to go off, or be marked `BAD`, before it can give another. Its line is in the episode, which still starts when the breaker moves.
+- Only the latest command before a movement counts, and only for that movement. A command in the same millisecond as the movement's start is in time, whichever line comes first. A command's contact has to be off, in a line that isn't `BAD`, before it can give another. Its line is in the episode, which still starts when the breaker moves.
 - A fault just after a planned closing starts a new episode.
 - Lines of unlisted contacts count toward the log's end, so one wrong time far in the future settles every verdict, unless `--until` is given.
 - Episodes are printed in order of their start, and those that start together in the table's order.

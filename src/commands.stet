@@ -44,13 +44,20 @@ fn given_commands(readings: [Reading], edit leftovers: List<Leftover>) -> List<R
     command.is_on and command.quality == :good and is_fresh(command, readings)
   }
 
-  var commands = List<Reading>()
-  for reading in readings {
-    if is_command(reading) {
+  // A bad line leaves `held_on` as it is, so that the repeat after a reconnection gives no command.
+  var commands = List<Reading>(), held_on = Map<Role, Bool>()
+  for at, reading in readings {
+    invariant every role: Role {
+      (held_on.get(role) == true) == is_left_on(readings[..at], role)
+    }
+
+    if is_command(reading) and held_on.get(reading.role) != true {
       commands.push(reading)
     } else {
       leftovers.push(Leftover { line: reading.line, reason: :idle_command })
     }
+
+    if reading.quality != :bad { held_on[reading.role] = reading.is_on }
   }
 
   commands
