@@ -1,5 +1,5 @@
 import ./episodes { Outcome }
-import ./fixtures { at, closes, condensed, log_of, opens }
+import ./fixtures { at, closes, condensed, log_of, opens, table_text }
 import ./leftovers { Reason }
 import ./movements { Position }
 
@@ -42,6 +42,13 @@ test "an opening that bounces within a millisecond is counted" {
   script = "0 A OFF; 0 A ON; 0 A OFF; 40 B ON; 40 B OFF; 40 B ON"
   expect outline(condensed(log_of(script), at(99_000)))
     == [("North", :no_reclose, [1, 2, 3, 4, 5, 6])]
+}
+
+test "a pause that's within the travel time can still be too long for chatter" {
+  log = log_of("0 A OFF; 90 A ON; 110 A OFF; 200 A ON; 220 A OFF; 310 A ON")
+  (gap, outcome) = each(("90ms", Outcome.chatter), ("89ms", Outcome.flicker))
+  result = condensed(log, table: table_text.replace("1s,6", "{gap},6"))
+  expect outline(result) == [("North", outcome, [1, 2, 3, 4, 5, 6])]
 }
 
 test "each leftover has its reason" {
