@@ -3,7 +3,7 @@
 import random
 import ./condense { Condensed }
 import ./episodes { Outcome }
-import ./fixtures { at, condensed, log_of }
+import ./fixtures { at, condensed, log_of, table_text }
 import ./movements { Position }
 
 type Attempts = Int where 1 <= it <= 4
@@ -176,9 +176,9 @@ pub fn noise(seed: u32, allow_ties: Bool) -> List<Step> {
   steps
 }
 
-pub fn condense_steps(steps: [Step]) -> Condensed {
+pub fn condense_steps(steps: [Step], table: Str = table_text) -> Condensed {
   lines = steps.map(s => "{s.ms} {s.contact} {if s.is_on { "ON" } else { "OFF" }} {s.mark}")
-  condensed(log_of(lines.join(";")))
+  condensed(log_of(lines.join(";")), table: table)
 }
 
 test "every line is accounted for once" (seed: u32) {
@@ -389,5 +389,25 @@ test "a closing that may have been an automatic attempt is never called anything
     since = episode.start - 20s
     expect not rested(steps, :closed, since, 20s)
     expect not steps.any(step => step.mark == "BAD" and since <= at(step.ms) <= episode.start)
+  }
+}
+
+// These reach from below North's time to settle to above its travel time.
+type GapMs = Int where 0 <= it <= 200
+type ChatterChanges = Int where 2 <= it <= 8
+
+test "chatter is told by the table's own limits" (seed: u32, gap: GapMs, least: ChatterChanges) {
+  var rng = random.new(seed), steps = List<Step>(), ms = 1000
+  for change in 0..40 {
+    ms += max(1, [5, gap / 2, gap, gap + 1, 100][rng.below(5)])
+    steps.push(Step { ms, contact: "A", is_on: change % 2 == 1, mark: "GOOD" })
+  }
+
+  steps.push(Step { ms: 0, contact: "B", is_on: false, mark: "STATUS" })
+  for episode in condense_steps(steps, table_text.replace("1s,6", "{gap}ms,{least}")).episodes {
+    times = episode.lines.map(line => steps[line - 1].ms)
+    waits = List.filled_by(times.size - 1, i => times[i + 1] - times[i])
+    has_burst = waits.split_where(wait => wait > gap).any(burst => burst.size + 1 >= least)
+    expect (episode.outcome == :chatter) == has_burst
   }
 }
