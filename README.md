@@ -61,7 +61,7 @@ It's a CSV file with a row for each breaker, like [examples/breakers.csv](exampl
 | `interrupted` | An operator switched it before one of those was decided. |
 | `planned_open`, `planned_close` | It answered an operator's command. |
 | `closed` | It closed with no command, and not as an automatic attempt. |
-| `chatter`, `flicker` | A contact changed and came back, with no operation. A flicker has too few changes to be chatter. |
+| `chatter`, `flicker` | A contact changed and came back, with no operation. A flicker has too few changes close together to be chatter. |
 | `unseen_change` | It was found in the other position, after a status line or a bad one. |
 | `unknown` | Its contacts agreed for longer than `travel`, or couldn't be trusted. |
 | `unfinished` | The log ends too soon to tell. |

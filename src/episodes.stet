@@ -197,8 +197,20 @@ fn sequence_episodes(
   episodes
 }
 
+// The most changes that come in a row with no pause longer than the gap.
+fn longest_burst(changes: [Reading], gap: Duration) -> Int {
+  var longest = 0, first = 0
+  for at, change in changes {
+    if at > 0 and change.time - changes[at - 1].time > gap { first = at }
+    longest = max(longest, at + 1 - first)
+  }
+
+  longest
+}
+
 fn chatter_outcome(spell: [Movement], limits: Limits) -> Outcome {
-  if spell.sum(flicker => flicker.changes.size) >= limits.chatter_changes { return :chatter }
+  changes = spell.flat_map(flicker => flicker.changes)
+  if longest_burst(changes, limits.chatter_gap) >= limits.chatter_changes { return :chatter }
   if spell.any(flicker => flicker.is_slow) { :unknown } else { :flicker }
 }
 

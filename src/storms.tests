@@ -408,6 +408,10 @@ test "chatter is told by the table's own limits" (seed: u32, gap: GapMs, least: 
     times = episode.lines.map(line => steps[line - 1].ms)
     waits = List.filled_by(times.size - 1, i => times[i + 1] - times[i])
     has_burst = waits.split_where(wait => wait > gap).any(burst => burst.size + 1 >= least)
-    expect (episode.outcome == :chatter) == has_burst
+    if waits.any(wait => wait > max(gap, 100)) {
+      expect episode.outcome == :unknown  // The contact stuck, for longer than the travel time too.
+    } else {
+      expect (episode.outcome == :chatter) == has_burst
+    }
   }
 }
