@@ -52,6 +52,17 @@ test "malformed lines are listed, and the run exits with 1" with scenarios {
   })
 }
 
+test "lines that ran together are malformed" with scenarios {
+  input = log_of("0 A OFF; 40 B ON; 500 B OFF; 540 A ON").join(each("   remark", "   \r"))
+  with_tool(() => {
+    expect run_command("table", input: input) == CommandResult {
+      exit_code: 1,
+      stdout: "No episodes.\n\nLEFTOVER   COUNT  LINES\nmalformed      1  1\n",
+      stderr: "condense: 1 malformed line, starting at line 1\n",
+    }
+  })
+}
+
 test "a missing file or a bad table exits with 2, and prints no report" with scenarios {
   with_tool(() => {
     expect run_command("table x")
