@@ -40,3 +40,19 @@ test "a damaged line is refused" {
 test "a line that was cut short is refused" {
   expect parse_line(sample[..each(0..sample.size)]) is none
 }
+
+test "a line that runs into another is refused, wherever it was cut" {
+  first = "{sample}   a remark"
+  joint = each("", " ", "\r", "\u{0}")
+  expect parse_line(concat([first[..each(1..=first.size)], joint, each(sample, first)])) is none
+}
+
+test "a log whose lines end in a bare CR is refused" {
+  last = sample.replace("GOOD", each("GOOD", "STATUS", "BAD"))
+  expect parse_line("{sample}{" ".repeat(each(0..8))}\r{last}\r") is none
+}
+
+test "a remark may have a time, a state or a stray CR at its end" {
+  remark = each("received 2027-01-08 03:20:00.000 from the recorder, and was ON GOOD before", "x\r")
+  expect parse_line("{sample}   {remark}") == parse_line(sample)
+}
