@@ -36,6 +36,7 @@ It exits with 0, or with 1 if the report lists malformed lines, 2 if the argumen
 | 25-44 | The contact's name. |
 | 46-48 | `ON` or `OFF`. |
 | 50-55 | `GOOD` for a change that was seen, `STATUS` for a state that's reported after a reconnection, or `BAD` for one that can't be trusted. |
+| 57 on | A remark, which is ignored. But if it holds a whole line of the log, or has a CR inside it, lines have run together, and are listed as one `malformed` line. |
 
 ## The table
 It's a CSV file with a row for each breaker, like [examples/breakers.csv](examples/breakers.csv). Times have a unit, as in `150ms`, `20s` or `1m`.

@@ -12,6 +12,7 @@ table Field | start: Size | width: Size {
 }
 
 pub const max_contact_bytes = Field.contact.width
+const remark_start = Field.quality.start + Field.quality.width + 1
 
 pub type Quality =
   | good    // The contact was seen to change at this time.
@@ -51,8 +52,7 @@ table parse_quality(word: Str) -> Quality? {
   else     => none
 }
 
-// Returns none if the line isn't in the log's format.
-pub fn parse_line(line: [u8]) -> Entry? {
+fn parse_fields(line: [u8]) -> Entry? {
   stamp = try Field.time.read(line)
   contact = try Field.contact.read(line)
   if stamp.size != Field.time.width or contact.is_empty() { return none }
@@ -63,4 +63,19 @@ pub fn parse_line(line: [u8]) -> Entry? {
     is_on: try parse_state(try Field.state.read(line)),
     quality: try parse_quality(try Field.quality.read(line)),
   }
+}
+
+// If a line's ending was lost, or was a bare CR, the next line would vanish into its remark.
+fn hides_another_line(line: [u8]) -> Bool {
+  remark = line.slice(remark_start, line.size) else return false
+  for at, byte in remark.trim_end() {
+    if byte == '\r' or (byte.is_digit() and parse_fields(remark[at..]) is not none) { return true }
+  }
+
+  false
+}
+
+// Returns none if the line isn't in the log's format.
+pub fn parse_line(line: [u8]) -> Entry? {
+  if hides_another_line(line) { none } else { parse_fields(line) }
 }
