@@ -15,6 +15,7 @@ type Doubt = bad_line | stale_status | sticks
 type Incident =
   | passing_fault(Attempts, Doubt?)
   | lasting_fault(Attempts, Doubt?)
+  | interrupted_fault(Attempts, while_open: Bool)
   | maintenance
   | loose_contact(is_a: Bool)
   | stuck_contact
@@ -49,9 +50,10 @@ fn Story.conclude(edit self, outcome: Outcome, openings: Int, closings: Int, sta
   @verdicts.push((outcome, openings, closings, Duration.from_ms(@now - start)))
 }
 
-fn Story.switch(edit self, is_opening: Bool) {
+// An operator gives a command after a pause, by default one that outlasts the wait to reclose.
+fn Story.switch(edit self, is_opening: Bool, least: Int = 21_000, most: Int = 90_000) {
   command = if is_opening { "OPEN" } else { "CLOSE" }
-  @write(21_000, 90_000, "{command} ON")
+  @write(least, most, "{command} ON")
   start = @operate(0, 2000, is_opening)
   outcome: Outcome = if is_opening { :planned_open } else { :planned_close }
   @conclude(outcome, Int(is_opening), Int(not is_opening), start)
@@ -93,6 +95,17 @@ fn Story.fault(edit self, attempts: Int, lasts: Bool, doubt: Doubt?) {
   @conclude(outcome, attempts + Int(lasts), attempts, start)
 }
 
+// An operator closes the breaker in place of its last attempt, or opens it just after that attempt.
+fn Story.interrupted_fault(edit self, attempts: Int, while_open: Bool) {
+  closings = attempts - Int(while_open)
+  start = @operate(1, 1000, true)
+  for done in 1..attempts + closings { _ = @operate(10, 20_000, done % 2 == 0) }
+  @conclude(:interrupted, attempts, closings, start)
+
+  if not while_open { @switch(true, 10, 58_000) }
+  @switch(false, 10, 18_000)
+}
+
 fn Story.tell(edit self, incident: Incident) {
   @now += 61_000
   match incident {
@@ -101,6 +114,7 @@ fn Story.tell(edit self, incident: Incident) {
       @fault(attempts, true, doubt)
       @switch(false)
     }
+    :interrupted_fault(attempts, while_open) => @interrupted_fault(attempts, while_open)
     :maintenance => {
       @switch(true)
       @switch(false)
