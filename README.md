@@ -24,13 +24,13 @@ The arguments are `TABLE [LOG]`. With no log, or `-`, it reads standard input.
 - `--json` prints a line of JSON for each episode and each leftover.
 - `--until '2027-01-08 06:00'` says when the log ends. Otherwise it ends at its latest time, so an episode near the end may be `unfinished`.
 
-It exits with 0, or with 1 if the report lists malformed lines, 2 if the arguments or the table are wrong or a file can't be read, and 3 if the output couldn't be written.
+It exits with 0, or with 1 if the report lists malformed lines, 2 if the arguments or the table are wrong or a file can't be read, and 3 if the output couldn't be written. A closed pipe, as with `| head`, ends it quietly with 141.
 
 ## The log
 ```text
 2027-01-08 03:14:07.120 CB1.52A              OFF GOOD   any remark
 ```
-| Columns | Field |
+| Columns, in bytes | Field |
 |-|-|
 | 1-23 | The time. Lines may come in any order. |
 | 25-44 | The contact's name. |
@@ -84,8 +84,8 @@ These are proved of the episodes and leftovers that `condense` returns, for ever
 - **Lines.** Every line's number is in exactly one episode or among the leftovers.
 - **Positions.** An episode's position is `open` or `closed` exactly when its breaker's lines say so at the episode's end. If the contacts agree then, it's `moving` or `unknown`. And if they agree when the log ends, the breaker has an episode that lasts until then, as moving or unknown.
 - **Counts.** For each opening or closing that an episode counts, it lists a `GOOD` line of each contact that goes that way, and that differs from that contact's line before it. So a `STATUS` line, a line that repeats the one before it, or one contact's chatter never makes an operation. Chatter, a flicker and an unseen change count none.
-- **Verdicts.** A `reclosed`, `lockout` or `no_reclose` episode began with the breaker closed. A reclosure has as many closings as openings, a lockout has one closing fewer, and both have at least one. A `no_reclose` has one opening alone. The log goes on for the whole of `reclaim` or `reclose_wait`, and the breaker stays closed after a reclosure, and open after the other two. That allows for chatter: no contact is untrusted, it never holds the other position for `settle`, and its contacts never sit in agreement for longer than both `travel` and `chatter_gap`.
-- **Planned switching.** A `planned_open` is one opening, from closed to open within `travel`. It lists a `GOOD` line that turned that breaker's `open_command` on, at most `command_wait` before the change that the episode starts with. The same goes for `planned_close`, the other way round.
+- **Verdicts.** A `reclosed`, `lockout` or `no_reclose` episode began with the breaker closed. A reclosure has as many closings as openings, a lockout has one closing fewer, and both have at least one. A `no_reclose` has one opening alone. The log goes on for the whole of `reclaim` or `reclose_wait`, and the breaker stays closed after a reclosure, and open after the other two. That allows for chatter, which may last the whole wait: no contact is untrusted, and with no change of a contact, it never holds the other position for `settle`, nor do its contacts agree for longer than both `travel` and `chatter_gap`.
+- **Planned switching.** A `planned_open` is one opening, from closed to open within `travel`. It lists a `GOOD` line that has that breaker's `open_command` on, and differs from that contact's line before it, at most `command_wait` before the change that the episode starts with. The same goes for `planned_close`, the other way round.
 
 The claims are on `condense` in [src/condense.stet](src/condense.stet). [src/rules.stet](src/rules.stet) has their terms, and [src/timeline.stet](src/timeline.stet) defines what the lines say at a given time: a contact is as its latest line has it, and before a first line that's `GOOD` it was in the other state.
 
@@ -93,9 +93,11 @@ The proofs stop there, and these are only tested:
 - Reading the table and each line's columns, and printing the report. The claims take the parsers' answers as given.
 - That what happened is reported. The claims rule out a false verdict or too high a count, but they would allow `unknown` in place of any verdict, or an operation that's missed. That includes reporting contacts that agree for too long in the middle of the log.
 - That replaying the log from an earlier line changes no episode. A replayed `GOOD` line can differ from the one before it, if its contact changed twice in that millisecond.
-- That a closing which answers a command isn't taken for an automatic attempt.
-- Where one episode ends and the next begins, and so the durations. Also the choice between `moving` and `unknown` or `chatter` and `flicker`, each leftover's reason, and the order of the records.
+- That an operation which answers the latest command isn't taken for an automatic one, and that `interrupted` takes a command.
+- That a command which is repeated after a `BAD` line isn't given again. The step that picks out the commands is proved to refuse it, but the claims on `condense` don't say so.
+- That a closing which may have been an automatic attempt isn't called `closed`.
+- Where one episode ends and the next begins, and so the durations. Also that an episode lists no lines but its own, the choice between `moving` and `unknown` or `chatter` and `flicker`, each leftover's reason, and the order of the records.
 
-The tests have cases at each time limit, generated storms whose outcomes are known, and generated noise with ties and bounces. On the noise, the counts are compared with a plain model, and both reports are read back. A log of a million lines takes under a second and about 150 MB, since the whole log is held in memory.
+The tests have cases at each time limit, generated storms whose outcomes are known, and generated noise with ties and bounces. On the noise, the counts are compared with a plain model, and both reports are read back. A log of a million lines takes under a second and 150 to 300 MB, since the whole log is held in memory.
 
 No rule relies on a check at run time. It isn't proved that the command never panics.
