@@ -47,6 +47,12 @@ fn sort_by_breaker(
   var latest: Moment? = none
 
   for index, text in lines {
+    // Each line so far is in one place. Without this, the proof needs a long search.
+    invariant every n: Int {
+      by_breaker.sum(readings => in_readings(readings, n)) + in_leftovers(leftovers, n)
+        == Int(1 <= n <= index) + in_leftovers(old leftovers, n)
+    }
+
     invariant every i, readings in by_breaker {
       readings == readings_for(table, i, lines, index, until)
     }

@@ -27,7 +27,7 @@ proof fn contacts_between(changes: [Reading], log: [Reading], count: Int, time: 
 
   if is_between(changes, count, time) {
     level_by_prefix(changes, count, :a, time)
-    level_by_prefix(changes, count, :b, time)
+    level_by_prefix(changes, count, :b, time)  // Later changes matter to neither contact.
 
     // Every change that has been made is at or before that time.
     level_by_end(changes[..count], :a, time)
