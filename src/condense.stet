@@ -1,17 +1,21 @@
-// Turns a whole log into episodes and leftovers.
+// Turns a whole log into episodes, leftovers and outages.
 import ./breakers { Breaker, Table }
 import ./episodes { Episode, find_episodes, in_episodes }
 import ./event_log
 import ./leftovers { Leftover, in_leftovers }
-import ./movements { find_movements }
+import ./movements { Movement, find_movements }
+import ./outages { BreakerOutages, find_outages }
 import ./readings { Reading, drop_repeats, in_readings }
 import ./rules { by_time, is_left_in_doubt, is_true_to, latest_time, readings_for }
 import ./timeline {
   contact_lines, contact_lines_keep_levels, contact_lines_keep_order, contacts_agree,
 }
 
-// Episodes are in order of their start, and leftovers in order of their line.
-pub data Condensed { episodes: List<Episode>, leftovers: List<Leftover> }
+pub data Condensed {
+  episodes: List<Episode>,                 // in order of their start
+  leftovers: List<Leftover>,               // in order of their line
+  breakers: List<BreakerOutages>? = none,  // in the table's order, if outages were asked for
+}
 
 // `by_breaker` is in the table's order. `latest` is the latest time on any line.
 data SortedLog { by_breaker: List<List<Reading>>, latest: Moment? }
@@ -92,25 +96,28 @@ fn sort_by_breaker(
   SortedLog { by_breaker, latest }
 }
 
-fn breaker_episodes(
+// What one breaker did.
+data History { movements: List<Movement>, episodes: List<Episode> }
+
+fn follow_breaker(
   breaker: Breaker,
   readings: [Reading],
   log_end: Moment,
   edit leftovers: List<Leftover>,
-) -> List<Episode> {
+) -> History {
   proved require every reading in readings { reading.time <= log_end }
   claim every n: Int {
-    in_episodes(result, n) + in_leftovers(leftovers, n)
+    in_episodes(result.episodes, n) + in_leftovers(leftovers, n)
       == in_readings(readings, n) + in_leftovers(old leftovers, n)
   }
 
-  claim every episode in result {
+  claim every episode in result.episodes {
     episode.breaker == breaker.name
       and is_true_to(episode, by_time(readings), breaker.limits, log_end)
   }
 
   claim if contacts_agree(by_time(readings), log_end) {
-    any episode in result { is_left_in_doubt(episode, log_end) }
+    any episode in result.episodes { is_left_in_doubt(episode, log_end) }
   }
 
   // Lines that were held up arrive late. The sort is stable, so ties keep the log's order.
@@ -136,11 +143,19 @@ fn breaker_episodes(
   proof contact_lines_keep_levels(news, :a)
   proof contact_lines_keep_levels(news, :b)
   movements = find_movements(changes, breaker.limits, log_end, proof_only(in_order))
-  find_episodes(breaker, movements, commands, log_end, edit leftovers, proof_only(in_order))
+  episodes =
+    find_episodes(breaker, movements, commands, log_end, edit leftovers, proof_only(in_order))
+  History { movements, episodes }
 }
 
-// The log is taken to be complete up to `until`, or else up to the latest time in it.
-pub fn condense(table: Table, lines: [List<u8>], until: Moment?) -> Condensed {
+// The log is taken to be complete up to `until`, or else up to the latest time in it. Outages
+// are found only if there's an `outage_limit`, which is the longest that a momentary one may last.
+pub fn condense(
+  table: Table,
+  lines: [List<u8>],
+  until: Moment?,
+  outage_limit: Duration? = none,
+) -> Condensed {
   // Every line of the log is listed exactly once, and no other number is listed.
   claim every n: Int {
     in_episodes(result.episodes, n) + in_leftovers(result.leftovers, n) == Int(1 <= n <= lines.size)
@@ -171,6 +186,7 @@ pub fn condense(table: Table, lines: [List<u8>], until: Moment?) -> Condensed {
   }
 
   var episodes = List<Episode>(), leftovers = List<Leftover>()
+  var breakers = table.breakers.map(breaker => BreakerOutages { name: breaker.name })
   log = sort_by_breaker(table, lines, until, edit leftovers)
   spec unassigned = leftovers
   if (until else log.latest) is some(log_end) {
@@ -180,11 +196,17 @@ pub fn condense(table: Table, lines: [List<u8>], until: Moment?) -> Condensed {
           == log.by_breaker[..index].sum(done => in_readings(done, n)) + in_leftovers(unassigned, n)
       }
 
-      episodes.append(breaker_episodes(table.breakers[index], readings, log_end, edit leftovers))
+      breaker = table.breakers[index]
+      history = follow_breaker(breaker, readings, log_end, edit leftovers)
+      if outage_limit is not none {
+        breakers[index] = find_outages(breaker, history.movements, history.episodes, log_end)
+      }
+
+      episodes.append(take history.episodes)
     }
   }
 
   episodes.sort_by(episode => episode.start)
   leftovers.sort_by(leftover => leftover.line)
-  Condensed { episodes, leftovers }
+  Condensed { episodes, leftovers, breakers: if outage_limit is none { none } else { breakers } }
 }

@@ -44,8 +44,13 @@ pub fn readings_of(script: Str) -> List<Reading> {
 
 pub fn north_limits() -> Limits { Table.parse(table_text).breakers[0].limits }
 
-pub fn condensed(log: [Text], until: Moment? = none, table: Str = table_text) -> Condensed {
-  condense(Table.parse(table), log.map(line => copy line.bytes), until)
+pub fn condensed(
+  log: [Text],
+  until: Moment? = none,
+  table: Str = table_text,
+  outage_limit: Duration? = none,
+) -> Condensed {
+  condense(Table.parse(table), log.map(line => copy line.bytes), until, outage_limit)
 }
 
 // Each of these scripts for North is over 40 ms after it begins.

@@ -115,6 +115,7 @@ pub type Movement {
   pub readonly changes: Changes,
   pub readonly end: Moment,
   pub readonly kind: Kind,
+  pub readonly was_open: Bool,      // before its first change
   pub readonly position: Position,  // at its end
   pub readonly is_slow: Bool,       // whether it took longer than the travel time
   pub command: Reading? = none,     // the operator's command that it answers
@@ -130,7 +131,8 @@ pub type Movement {
 
 fn Movement.of(take span: Span, limits: Limits) -> Movement {
   (kind, position, is_slow) = (span.kind(limits), span.position(limits), span.is_slow(limits))
-  Movement { changes: take span.changes, end: span.end, kind, position, is_slow }
+  was_open = span.before.at_rest() == :open
+  Movement { changes: take span.changes, end: span.end, kind, was_open, position, is_slow }
 }
 
 pub fn Movement.start(self) -> Moment { @changes[0].time }
@@ -138,8 +140,8 @@ pub fn Movement.start(self) -> Moment { @changes[0].time }
 pub fn Movement.is_operation(self) -> Bool { @kind is :opening | :closing }
 
 pub spec fn Movement.is_same_motion(self, other: Movement) -> Bool {
-  (@changes, @end, @kind, @position, @is_slow)
-    == (other.changes, other.end, other.kind, other.position, other.is_slow)
+  (@changes, @end, @kind, @was_open, @position, @is_slow)
+    == (other.changes, other.end, other.kind, other.was_open, other.position, other.is_slow)
 }
 
 pub spec fn in_movement(movement: Movement, n: Int) -> Int {
