@@ -198,8 +198,8 @@ pub fn condense(
 
       breaker = table.breakers[index]
       history = follow_breaker(breaker, readings, log_end, edit leftovers)
-      if outage_limit is not none {
-        breakers[index] = find_outages(breaker, history.movements, history.episodes, log_end)
+      if outage_limit is some(limit) {
+        breakers[index] = find_outages(breaker, history.movements, history.episodes, log_end, limit)
       }
 
       episodes.append(take history.episodes)

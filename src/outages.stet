@@ -3,12 +3,22 @@ import ./breakers { Breaker }
 import ./episodes { Episode }
 import ./movements { Movement, Position }
 
+pub type OutageKind =
+  | planned    // It began with a planned_open.
+  | sustained  // It lasted longer than the limit, even without its doubt.
+  | momentary  // It was seen to begin, and it ended within the limit.
+  | unknown
+
 pub data Outage {
   start: Moment,
   until: Moment,  // its end, or else the time that it's measured to
   has_ended: Bool,
+  kind: OutageKind,
+  doubt: Duration,
   openings: Int,
 }
+
+pub fn Outage.length(self) -> Duration { @until - @start }
 
 // The defaults are those of a breaker that the log never mentions.
 pub data BreakerOutages {
@@ -17,26 +27,50 @@ pub data BreakerOutages {
   outages: List<Outage> = [],     // in order of their start
 }
 
+pub fn BreakerOutages.count(self, kind: OutageKind) -> Int {
+  @outages.count(outage => outage.kind == kind)
+}
+
+// How long its sustained outages lasted, less their doubt.
+pub fn BreakerOutages.sustained_time(self) -> Duration {
+  var total = 0s
+  for outage in @outages {
+    if outage.kind == :sustained { total += outage.length() - outage.doubt }
+  }
+
+  total
+}
+
+// What an outage began with.
+type Onset = planned_open | other_opening | no_opening
+
 // An outage, as far as its latest movement.
 data Ongoing {
   start: Moment,
-  is_planned: Bool,
+  onset: Onset,
   moved_until: Moment,      // the end of that movement, or the start if there has been none
   is_closed: Bool = false,  // whether that movement left the breaker closed
+  doubt: Duration = 0s,
   openings: Int = 0,
 }
 
 // `planned` has the start of each of the breaker's planned_open episodes.
-fn Ongoing.starting_with(movement: Movement, planned: Set<Moment>) -> Ongoing {
-  start = movement.start()
-  Ongoing {
-    start,
-    is_planned: movement.kind == :opening and planned.has(start),
-    moved_until: start,
-  }
+fn onset_of(movement: Movement, planned: Set<Moment>) -> Onset {
+  if movement.kind != :opening { return :no_opening }
+  if planned.has(movement.start()) { :planned_open } else { :other_opening }
+}
+
+fn Ongoing.doubt_from(self, movement: Movement) -> Duration {
+  if movement.is_operation() and not movement.is_slow { return 0s }
+
+  // A status line doesn't say when its contact changed, and a breaker that was closed may have been
+  // back in service since it closed.
+  reaches_back = movement.changes[0].quality == :status or @is_closed
+  movement.end - if reaches_back { @moved_until } else { movement.start() }
 }
 
 fn Ongoing.add(edit self, movement: Movement) {
+  @doubt += @doubt_from(movement)
   if movement.kind == :opening { @openings += 1 }
   @moved_until = movement.end
   @is_closed = movement.position == :closed
@@ -44,20 +78,28 @@ fn Ongoing.add(edit self, movement: Movement) {
 
 // Says whether it has ended, if no movement begins up to and including that time.
 fn Ongoing.has_ended(self, quiet_until: Moment, reclaim: Duration) -> Bool {
-  @is_closed and (@is_planned or quiet_until - @moved_until >= reclaim)
+  @is_closed and (@onset == :planned_open or quiet_until - @moved_until >= reclaim)
 }
 
-fn Ongoing.outage(self, has_ended: Bool, log_end: Moment) -> Outage {
+fn Ongoing.kind(self, length: Duration, has_ended: Bool, limit: Duration) -> OutageKind {
+  if @onset == :planned_open { return :planned }
+  if length - @doubt > limit { return :sustained }
+  if @onset == :other_opening and has_ended and length <= limit { :momentary } else { :unknown }
+}
+
+fn Ongoing.outage(self, has_ended: Bool, log_end: Moment, limit: Duration) -> Outage {
   until = if @is_closed { @moved_until } else { log_end }
-  Outage { start: @start, until, has_ended, openings: @openings }
+  kind = @kind(until - @start, has_ended, limit)
+  Outage { start: @start, until, has_ended, kind, doubt: @doubt, openings: @openings }
 }
 
-// `movements` and `episodes` are all of the breaker's.
+// `movements` and `episodes` are all of the breaker's. A momentary outage lasts at most `limit`.
 pub fn find_outages(
   breaker: Breaker,
   movements: [Movement],
   episodes: [Episode],
   log_end: Moment,
+  limit: Duration,
 ) -> BreakerOutages {
   reclaim = breaker.limits.reclaim
   var planned = Set<Moment>()
@@ -68,14 +110,15 @@ pub fn find_outages(
   var outages = List<Outage>(), current: Ongoing? = none
   for movement in movements {
     if current is some(ongoing) and ongoing.has_ended(movement.start() - 1us, reclaim) {
-      outages.push(ongoing.outage(true, log_end))
+      outages.push(ongoing.outage(true, log_end, limit))
       current = none
     }
 
     // Only the first movement can find the breaker open with no outage going on. Its lines then
     // show that it was open beforehand, even if they're a flicker's.
     if current is none and (movement.was_open or movement.position == :open) {
-      current = Ongoing.starting_with(movement, planned)
+      start = movement.start()
+      current = Ongoing { start, onset: onset_of(movement, planned), moved_until: start }
     }
 
     if movement.kind == :flicker { continue }
@@ -83,7 +126,7 @@ pub fn find_outages(
   }
 
   if current is some(ongoing) {
-    outages.push(ongoing.outage(ongoing.has_ended(log_end, reclaim), log_end))
+    outages.push(ongoing.outage(ongoing.has_ended(log_end, reclaim), log_end, limit))
   }
 
   BreakerOutages { name: breaker.name, position: movements.last()?.position else :unknown, outages }

@@ -86,3 +86,66 @@ test "every breaker is listed, even if the log is empty" {
   expect condensed([], outage_limit: 5m).breakers
     == [BreakerOutages { name: "North" }, BreakerOutages { name: "South" }]
 }
+
+fn doubts_ms(script: Str) -> List<Int> { north(script).outages.map(outage => outage.doubt.ms()) }
+
+test "an operation is doubt only if it takes longer than the travel time" {
+  expect doubts_ms("0 A OFF; 100 B ON; 500 B OFF; 600 A ON") == [0]
+  expect doubts_ms("0 A OFF; 101 B ON; 500 B OFF; 602 A ON") == [203]
+}
+
+test "doubt that begins with a bad line, while it's open, doesn't reach back" {
+  expect doubts_ms(opens(0) + "5000 B ON BAD; 7000 B ON STATUS") == [2000]
+  expect doubts_ms(opens(0) + "5000 B ON BAD") == [895_000]
+}
+
+test "doubt that begins with a status line reaches back, past flickers and repeats" {
+  between = each("", "2000 B OFF; 2020 B ON;", "2000 A OFF STATUS; 2000 B ON STATUS;")
+  expect doubts_ms(opens(0) + between + "5000 A ON STATUS; 5000 B OFF STATUS") == [4960]
+}
+
+test "doubt that begins with the breaker closed reaches back" {
+  attempt = opens(0) + closes(500)
+  expect doubts_ms(attempt + "5000 A ON BAD; 7000 A ON STATUS") == [6460]
+  expect doubts_ms(attempt + "5000 A OFF; 5101 B ON") == [4561]
+  expect doubts_ms(attempt + opens(5000)) == [0]
+}
+
+test "doubt reaches back no further than the outage's start" {
+  expect doubts_ms(found_closed + "5000 A OFF STATUS; 5300 B ON STATUS") == [300]
+
+  flickers = "100 A ON; 120 A OFF; 200 B OFF; 220 B ON;"
+  expect doubts_ms(flickers + "5000 A ON STATUS; 5000 B OFF STATUS") == [4900]
+}
+
+fn kinds(script: Str, limit: Duration, end_ms: Int = 900_000) -> List<OutageKind> {
+  north(script, end_ms, limit).outages.map(outage => outage.kind)
+}
+
+test "an outage is sustained or momentary only if its doubt can't change that" {
+  // It lasts for 9,040 ms, of which 2,000 are in doubt.
+  script = opens(0) + "5000 B ON BAD; 7000 B ON STATUS;" + closes(9000)
+  expect kinds(script, 7039ms) == [:sustained]
+  expect kinds(script, each(7040ms, 9039ms)) == [:unknown]
+  expect kinds(script, 9040ms) == [:momentary]
+}
+
+test "a short outage is unknown unless it was seen to begin and has ended" {
+  expect kinds(opens(0) + closes(500), 5m, 60_539) == [:unknown]
+  expect kinds(each(closes(0), "0 A OFF STATUS; 0 B ON STATUS;" + closes(500)), 5m) == [:unknown]
+  expect kinds("0 OPEN ON; 100 A OFF; 201 B ON;" + closes(500), 5m) == [:momentary]
+}
+
+test "a planned outage is planned at any length, and a fault after it is not" {
+  work = "0 OPEN ON; {opens(100)} {closes(5000)}"
+  expect kinds(work + opens(5100), each(0s, 5m)) == [:planned, :sustained]
+}
+
+test "a breaker's total has only its sustained outages, less their doubt" {
+  momentary = opens(0) + closes(500)
+  planned = "100000 OPEN ON; {opens(100_000)} {closes(200_000)}"
+  doubted = opens(300_000) + "301000 B ON BAD; 303000 B ON STATUS;" + closes(320_000)
+  row = north(momentary + planned + doubted + opens(800_000), limit: 10s)
+  expect OutageKind.all.map(kind => row.count(kind)) == [1, 2, 1, 0]
+  expect row.sustained_time() == 118_040ms
+}
