@@ -57,9 +57,14 @@ fn Row.invalid(self, problem: Str) -> InvalidTable {
   InvalidTable { message: "breaker {@breaker}: {problem}" }
 }
 
+// Reads a length of time with its unit, such as 100ms or 5m.
+pub fn parse_limit(text: Str) -> Duration? {
+  duration = try time.parse_duration(text)
+  if duration >= 0s { duration } else { none }
+}
+
 fn Row.duration(self, column: Str, cell: Str) -> Duration {
-  if time.parse_duration(cell) is some(duration) and duration >= 0s { return duration }
-  fail @invalid("{column} must be a length of time, such as 100ms or 30s")
+  parse_limit(cell) else fail @invalid("{column} must be a length of time, such as 100ms or 30s")
 }
 
 fn Row.limits(self) -> Limits {

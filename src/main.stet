@@ -2,7 +2,7 @@
 import cli
 import io
 import system
-import ./breakers { InvalidTable, Table }
+import ./breakers { InvalidTable, Table, parse_limit }
 import ./condense { Condensed, condense }
 import ./event_log
 import ./report
@@ -20,15 +20,31 @@ LogTime is FromText {
   fn read(text: Str) -> LogTime? { LogTime { moment: try event_log.parse_time(text) } }
 }
 
+// A length of time as the table writes it.
+data Limit { duration: Duration }
+
+Limit is Shown {
+  fn text(self) -> Text { "{@duration}" }
+}
+
+Limit is FromText {
+  misfit = "must be a length of time, such as 30s or 5m"
+
+  fn read(text: Str) -> Limit? { Limit { duration: try parse_limit(text) } }
+}
+
 // Condenses a substation's log of contact changes into one record for each episode.
 data Options {
   table: cli.File,       // the CSV file of breakers, their contacts and their timing limits
   log: cli.FileOrDash?,  // the event log, or else standard input
   until: LogTime?,       // when the log ends, such as '2027-01-08 06:00', or else its latest time
+  outages: Limit?,       // also report outages, which are sustained if they last longer than this
   json: Bool,            // print a line of JSON for each episode and each leftover
 }
 
-Options is cli.Cli { table as "TABLE", log as "LOG", until as "--until TIME" }
+Options is cli.Cli {
+  table as "TABLE", log as "LOG", until as "--until TIME", outages as "--outages LIMIT"
+}
 
 const exit_malformed_lines = 1
 const exit_bad_input = 2
@@ -38,7 +54,7 @@ fn read_and_condense(options: Options) -> Condensed {
   table = Table.parse(io.read_text(options.table.path()))
   var lines = List<List<u8>>()
   io.reader_or_stdin(options.log?.path()).each_line(line => lines.push(line))
-  condense(table, lines, options.until?.moment)
+  condense(table, lines, options.until?.moment, options.outages?.duration)
 }
 
 fn complain(exit_code: u8, message: Str) -> u8 {

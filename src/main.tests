@@ -95,3 +95,34 @@ test "--json prints a record on each line" with scenarios {
       == CommandResult { stdout: "{episode}\n{repeat}\n{unlisted}\n" }
   })
 }
+
+test "--outages takes a length of time with its unit" with scenarios {
+  limit = each("", "5", "-5m", "soon", "''", "--json")
+  with_tool(() => {
+    result = run_command("table log --outages {limit}")
+    expect (result.exit_code, result.stdout) == (2, "") and result.stderr.contains("--outages")
+  })
+}
+
+test "--outages adds two tables, and its limit may be zero" with scenarios {
+  added = """
+    BREAKER  START                    END                      KIND       SECONDS  DOUBT  OPENINGS
+    North    1970-01-01 00:00:00.000  1970-01-01 00:00:00.540  sustained    0.540  0.000         1
+
+    BREAKER  POSITION  MOMENTARY  SUSTAINED  UNKNOWN  SECONDS
+    North    closed            0          1        0    0.540
+    South    unknown           0          0        0    0.000
+    """
+  with_tool(() => {
+    expect run_command("table log --outages 0s")
+      == CommandResult { stdout: "{expected}\n{added}\n" }
+  })
+}
+
+test "--outages says so if the table has no breakers" with scenarios {
+  with_tool(() => {
+    write_file("table", table_text.lines()[0])
+    expect run_command("table --outages 5m")
+      == CommandResult { stdout: "No episodes.\n\nNo leftovers.\n\nNo outages.\n\nNo breakers.\n" }
+  })
+}

@@ -5,10 +5,13 @@ import ./condense { Condensed }
 import ./episodes { Episode }
 import ./event_log { format_time }
 import ./leftovers { Leftover, Reason }
+import ./outages { BreakerOutages, Outage }
 
 type Seconds = Decimal(3)
 
-fn duration(episode: Episode) -> Seconds { Seconds.units((episode.end - episode.start).ms()) }
+fn in_seconds(length: Duration) -> Seconds { Seconds.units(length.ms()) }
+
+fn duration(episode: Episode) -> Seconds { in_seconds(episode.end - episode.start) }
 
 // Writes rising line numbers as "1-4,9".
 fn line_ranges(lines: [Int]) -> Text {
@@ -56,8 +59,68 @@ fn leftover_table(leftovers: [Leftover]) -> Text {
   unicode.format_table(rows, [:left, :right])
 }
 
+// Each outage with its breaker's name, in order of start and then in the table's order.
+fn outages_by_start(breakers: [BreakerOutages]) -> List<(Str, Outage)> {
+  var outages = List<(Str, Outage)>()
+  for breaker in breakers {
+    for outage in breaker.outages { outages.push((breaker.name, outage)) }
+  }
+
+  outages.sort_by(((_, outage)) => outage.start)
+  outages
+}
+
+fn end_time(outage: Outage) -> Text? {
+  if outage.has_ended { format_time(outage.until) } else { none }
+}
+
+fn outage_table(breakers: [BreakerOutages]) -> Text {
+  outages = outages_by_start(breakers)
+  if outages.is_empty() { return "No outages.\n" }
+
+  var rows: List<List<Text>> = [["BREAKER", "START", "END", "KIND", "SECONDS", "DOUBT", "OPENINGS"]]
+  for (name, outage) in outages {
+    rows.push([
+      name,
+      format_time(outage.start),
+      end_time(outage) else "-",
+      outage.kind.name,
+      "{in_seconds(outage.length())}",
+      "{in_seconds(outage.doubt)}",
+      "{outage.openings}",
+    ])
+  }
+
+  unicode.format_table(rows, [:left, :left, :left, :left, :right, :right, :right])
+}
+
+fn breaker_table(breakers: [BreakerOutages]) -> Text {
+  if breakers.is_empty() { return "No breakers.\n" }
+
+  var rows: List<List<Text>> = [
+    ["BREAKER", "POSITION", "MOMENTARY", "SUSTAINED", "UNKNOWN", "SECONDS"],
+  ]
+  for breaker in breakers {
+    rows.push([
+      breaker.name,
+      breaker.position.name,
+      "{breaker.count(:momentary)}",
+      "{breaker.count(:sustained)}",
+      "{breaker.count(:unknown)}",
+      "{in_seconds(breaker.sustained_time())}",
+    ])
+  }
+
+  unicode.format_table(rows, [:left, :left, :right, :right, :right, :right])
+}
+
 pub fn as_tables(condensed: Condensed) -> Text {
-  "{episode_table(condensed.episodes)}\n{leftover_table(condensed.leftovers)}"
+  var output = "{episode_table(condensed.episodes)}\n{leftover_table(condensed.leftovers)}"
+  if condensed.breakers is some(breakers) {
+    output.add("\n{outage_table(breakers)}\n{breaker_table(breakers)}")
+  }
+
+  output
 }
 
 data EpisodeRecord is Json {
