@@ -39,7 +39,7 @@ data Options {
   log: cli.FileOrDash?,  // the event log, or else standard input
   until: LogTime?,       // when the log ends, such as '2027-01-08 06:00', or else its latest time
   outages: Limit?,       // also report outages, which are sustained if they last longer than this
-  json: Bool,            // print a line of JSON for each episode and each leftover
+  json: Bool,            // print a line of JSON for each record
 }
 
 Options is cli.Cli {

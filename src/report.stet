@@ -138,7 +138,59 @@ data EpisodeRecord is Json {
 
 data LeftoverRecord is Json { record: Text = "leftover", line: Int, reason: Text }
 
-// One JSON object on each line: first the episodes, and then the leftovers.
+data OutageRecord {
+  record: Text = "outage",
+  breaker: Text,
+  start: Text,
+  end: Text?,
+  kind: Text,
+  seconds: Seconds,
+  doubt: Seconds,
+  openings: Int,
+}
+
+OutageRecord is Json { writes_null = true }
+
+data BreakerRecord is Json {
+  record: Text = "breaker",
+  breaker: Text,
+  position: Text,
+  momentary: Int,
+  sustained: Int,
+  unknown: Int,
+  seconds: Seconds,
+}
+
+fn add_outage_records(breakers: [BreakerOutages], edit output: Text) {
+  for (name, outage) in outages_by_start(breakers) {
+    record = OutageRecord {
+      breaker: name,
+      start: format_time(outage.start),
+      end: end_time(outage),
+      kind: outage.kind.name,
+      seconds: in_seconds(outage.length()),
+      doubt: in_seconds(outage.doubt),
+      openings: outage.openings,
+    }
+
+    output.add("{json.encode(record)}\n")
+  }
+
+  for breaker in breakers {
+    record = BreakerRecord {
+      breaker: breaker.name,
+      position: breaker.position.name,
+      momentary: breaker.count(:momentary),
+      sustained: breaker.count(:sustained),
+      unknown: breaker.count(:unknown),
+      seconds: in_seconds(breaker.sustained_time()),
+    }
+
+    output.add("{json.encode(record)}\n")
+  }
+}
+
+// One JSON object on each line: the episodes, the leftovers, and then any outages and breakers.
 pub fn as_json_lines(condensed: Condensed) -> Text {
   var output = ""
   for episode in condensed.episodes {
@@ -162,6 +214,7 @@ pub fn as_json_lines(condensed: Condensed) -> Text {
     output.add("{json.encode(record)}\n")
   }
 
+  if condensed.breakers is some(breakers) { add_outage_records(breakers, edit output) }
   output
 }
 

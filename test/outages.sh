@@ -23,3 +23,5 @@ expect_report limits 4 0 --outages 10s --until '2027-01-08 03:03:01.060'
 expect_report doubt 4 0 --outages 5m --until '2027-01-08 04:00:00.000'
 expect_report no_outages 5 1 --outages 5m
 expect_report flicker 2 0 --outages 5m --until '2027-01-08 03:20:00.000'
+expect_report planned 2 0 --outages 5m --until '2027-01-08 03:42:10.000' --json
+expect_report open_at_first 4 0 --outages 3m --until '2027-01-08 03:10:00.000' --json
