@@ -190,9 +190,13 @@ pub fn noise(seed: u32, allow_ties: Bool) -> List<Step> {
   steps
 }
 
-pub fn condense_steps(steps: [Step], table: Str = table_text) -> Condensed {
+pub fn condense_steps(
+  steps: [Step],
+  table: Str = table_text,
+  limit: Duration? = none,
+) -> Condensed {
   lines = steps.map(s => "{s.ms} {s.contact} {if s.is_on { "ON" } else { "OFF" }} {s.mark}")
-  condensed(log_of(lines.join(";")), table: table)
+  condensed(log_of(lines.join(";")), table: table, outage_limit: limit)
 }
 
 test "every line is accounted for once" (seed: u32) {
@@ -249,7 +253,7 @@ test "the order in which lines arrive changes no verdict" (seed: u32) {
 }
 
 // What the log says of a contact at a time, or none if that can't be trusted.
-fn state_at(steps: [Step], contact: Str, time: Moment) -> Bool? {
+pub fn state_at(steps: [Step], contact: Str, time: Moment) -> Bool? {
   own = steps.filter(step => step.contact == contact)
   if own.last_where(step => at(step.ms) <= time) is some(last) {
     return if last.mark == "BAD" { none } else { last.is_on }
@@ -259,7 +263,7 @@ fn state_at(steps: [Step], contact: Str, time: Moment) -> Bool? {
   if first.mark == "GOOD" { not first.is_on } else { none }
 }
 
-fn position_at(steps: [Step], time: Moment) -> Position? {
+pub fn position_at(steps: [Step], time: Moment) -> Position? {
   (a, b) = (try state_at(steps, "A", time), try state_at(steps, "B", time))
   if a == b { none } else if a { :closed } else { :open }
 }
@@ -289,7 +293,7 @@ fn Step.state(self) -> Bool? {
 }
 
 // The steps of A and B that don't repeat their contact's step before.
-fn news_in(steps: [Step]) -> List<Step> {
+pub fn news_in(steps: [Step]) -> List<Step> {
   var news = List<Step>()
   for step in steps.filter(step => step.contact is "A" | "B") {
     if news.last_where(earlier => earlier.contact == step.contact) is some(previous)
