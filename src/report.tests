@@ -67,3 +67,47 @@ test "the JSON lines show each episode and each leftover" (seed: u32) {
     expect (record.line, record.reason) == (leftover.line, leftover.reason.name)
   }
 }
+
+fn length_of(seconds: Str) -> Duration { number(seconds.replace(".", "")) * 1ms }
+
+test "both reports show each outage, and each breaker's row adds them up" (seed: u32) {
+  result = condense_steps(noise(seed, true), limit: 21s)
+  north = (result.breakers else panic("outages were asked for"))[0]
+  (text, json_text) = (as_tables(result), as_json_lines(result))
+  [_, _, outage_text, breaker_text] = text.split_text("\n\n").list() else panic("there are four")
+  rows = rows_of(outage_text)
+  records = json_text.lines()[result.episodes.size + result.leftovers.size..]
+  expect rows.size == north.outages.size and records.size == rows.size + 2
+
+  var total = 0s
+  for index, o in north.outages {
+    r = json.decode<OutageRecord>(records[index])
+    expect (r.breaker, r.kind, r.openings) == ("North", o.kind.name, o.openings)
+    expect parse_time(r.start) == o.start
+    expect if r.end is some(end) {
+      o.has_ended and parse_time(end) == o.until
+    } else {
+      not o.has_ended
+    }
+
+    expect (length_of("{r.seconds}"), length_of("{r.doubt}")) == (o.until - o.start, o.doubt)
+    expect rows[index].join(" ")
+      == "North {r.start} {r.end else "-"} {r.kind} {r.seconds} {r.doubt} {r.openings}"
+    if r.kind == "sustained" { total += length_of("{r.seconds}") - length_of("{r.doubt}") }
+  }
+
+  r = json.decode<BreakerRecord>(records[rows.size])
+  expect (r.breaker, r.position, length_of("{r.seconds}")) == ("North", north.position.name, total)
+  for (kind, count) in [
+    ("momentary", r.momentary),
+    ("sustained", r.sustained),
+    ("unknown", r.unknown),
+  ] {
+    expect count == rows.count(row => row.has(kind))
+  }
+
+  expect rows_of(breaker_text).map(row => row.join(" ")) == [
+    "North {r.position} {r.momentary} {r.sustained} {r.unknown} {r.seconds}",
+    "South unknown 0 0 0 0.000",
+  ]
+}

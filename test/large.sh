@@ -22,12 +22,16 @@ expect_episodes() {
 }
 
 # A million lines: each breaker recloses 250 times.
-awk "$line"' BEGIN {
-  for (t = 0; t < 250 * 120000; t += 120000) for (n = 0; n < 1000; n++) {
-    line(t, "A" n, "OFF"); line(t + 40, "B" n, "ON")
-    line(t + 500, "B" n, "OFF"); line(t + 540, "A" n, "ON")
-  }
-}' | expect_episodes 250000 reclosed
+recloses() {
+  awk "$line"' BEGIN {
+    for (t = 0; t < 250 * 120000; t += 120000) for (n = 0; n < 1000; n++) {
+      line(t, "A" n, "OFF"); line(t + 40, "B" n, "ON")
+      line(t + 500, "B" n, "OFF"); line(t + 540, "A" n, "ON")
+    }
+  }'
+}
+
+recloses | expect_episodes 250000 reclosed
 
 # One episode of 200,000 lines, of each kind that has no bound.
 for pause in 1 20; do
@@ -61,3 +65,22 @@ if [ "$(grep -c '"record":"episode"' out)" -ne 1 ] || ! grep -q '"position":"mov
   echo "expected one episode that's moving, but got: $(head -c 500 out)"
   exit 1
 fi
+
+# Reports the outages in standard input, and checks that there are so many, all of this kind.
+expect_outages() {
+  "$PROGRAM" table --json --outages 5m --until '2027-01-09 00:00' | grep '"record":"outage"' > out
+  if [ "$(grep -c "\"kind\":\"$2\"" out)" -ne "$1" ] || [ "$(wc -l < out)" -ne "$1" ]; then
+    echo "expected $1 $2 outages, but got: $(head -c 500 out)"
+    exit 1
+  fi
+}
+
+recloses | expect_outages 250000 momentary
+
+# One outage of 50,000 attempts, with a flicker after each.
+awk "$line"' BEGIN {
+  for (t = 0; t < 50000 * 1000; t += 1000) {
+    line(t, "A0", "OFF"); line(t + 40, "B0", "ON"); line(t + 500, "B0", "OFF"); line(t + 540, "A0", "ON")
+    line(t + 700, "A0", "OFF"); line(t + 720, "A0", "ON")
+  }
+}' | expect_outages 1 sustained
