@@ -3,7 +3,7 @@ import ./breakers { Breaker, Table }
 import ./episodes { Episode, find_episodes, in_episodes }
 import ./event_log
 import ./leftovers { Leftover, in_leftovers }
-import ./movements { Movement, find_movements }
+import ./movements { Movement, find_movements, follow_log, span_log }
 import ./outages { BreakerOutages, find_outages }
 import ./readings { Reading, drop_repeats, in_readings }
 import ./rules { by_time, is_left_in_doubt, is_true_to, latest_time, readings_for }
@@ -119,6 +119,9 @@ fn follow_breaker(
   claim if contacts_agree(by_time(readings), log_end) {
     any episode in result.episodes { is_left_in_doubt(episode, log_end) }
   }
+
+  claim follow_log(result.movements, by_time(readings), breaker.limits)
+  claim span_log(result.movements, by_time(readings), breaker.limits, log_end)
 
   // Lines that were held up arrive late. The sort is stable, so ties keep the log's order.
   in_order = readings.sorted_by(reading => reading.time)

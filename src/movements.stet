@@ -4,8 +4,9 @@ part proofs/movements
 import ./breakers { Limits, Role }
 import ./readings { Level, Reading, in_readings }
 import ./timeline {
-  are_changes_of, changes_within, contacts_agree, is_news_in, is_position_at, last_level, level_at,
-  level_at_first, level_by_end, level_by_prefix, stays, stays_at, unmentioned, was_until,
+  are_changes_of, changes_within, contacts_agree, is_heard_by, is_news_in, is_position_at,
+  is_settled_open, level_by_has_line, last_level, level_at, level_at_first, level_by_end,
+  level_by_prefix, stays, stays_at, unmentioned, was_until,
 }
 
 pub type Position = open | closed | moving | unknown
@@ -217,6 +218,50 @@ pub spec fn follow_log(movements: [Movement], log: [Reading], limits: Limits) ->
   }
 }
 
+// The movement is over before the next one starts. From its own start until then, the breaker is
+// never settled open unless the movement leaves it so.
+pub spec fn holds_until(
+  movement: Movement,
+  next_start: Moment?,
+  log: [Reading],
+  limits: Limits,
+) -> Bool {
+  movement.start() <= movement.end
+    and is_before(movement.end, next_start)
+    and (movement.position == :open or every time: Moment {
+      if movement.start() <= time and is_before(time, next_start) {
+        not is_settled_open(log, time, limits)
+      }
+    })
+}
+
+// A `bound` of none is never reached.
+pub spec fn is_before(time: Moment, bound: Moment?) -> Bool {
+  not (bound is some(reached) and reached <= time)
+}
+
+pub spec fn start_at(movements: [Movement], at: Int) -> Moment? {
+  movement = movements.get(at) else return none
+  movement.start()
+}
+
+// The movements take up the log from its first a or b line to its end, and miss no time in which
+// the breaker was settled open.
+pub spec fn span_log(
+  movements: [Movement],
+  log: [Reading],
+  limits: Limits,
+  log_end: Moment,
+) -> Bool {
+  (every time: Moment {
+    if is_heard_by(log, time) { not is_before(time, start_at(movements, 0)) }
+  })
+    and (every at, movement in movements {
+      movement.end <= log_end and holds_until(movement, start_at(movements, at + 1), log, limits)
+    })
+    and is_position_at(log, log_end, movements.last()?.position else :unknown)
+}
+
 // The last of these movements is still in doubt when the log ends.
 pub spec fn ends_in_doubt(movements: [Movement], log_end: Moment) -> Bool {
   movements.last() is some(last)
@@ -234,9 +279,11 @@ pub fn find_movements(
   log: ProofOnly<List<Reading>>,
 ) -> List<Movement> {
   proved require are_changes_of(changes, log) and every change in changes { change.time <= log_end }
+  proved require every time: Moment { is_heard_by(log, time) == is_heard_by(changes, time) }
   claim every n: Int { in_movements(result, n) == in_readings(changes, n) }
   claim every movement in result { movement.command is none }
   claim follow_log(result, log, limits)
+  claim span_log(result, log, limits, log_end)
   claim if contacts_agree(log, log_end) { ends_in_doubt(result, log_end) }
 
   var before = Contacts { a: starting_level(changes, :a), b: starting_level(changes, :b) }
@@ -251,6 +298,7 @@ pub fn find_movements(
     invariant are_contacts_after(before, changes, first)
     invariant is_one_span(changes, first, at + 1, limits) or at == changes.size
     invariant account_for(movements, changes, first, log, limits)
+    invariant span_changes(movements, changes, first, log, limits, log_end)
     invariant if at == changes.size and contacts_agree(log, log_end) {
       ends_in_doubt(movements, log_end)
     }
@@ -268,11 +316,13 @@ pub fn find_movements(
     proof contacts_between(changes, log, at + 1, end)
     movement = Movement.of(span, limits)
     proof add_movement(movements, movement, changes, first, at + 1, log, limits)
+    proof extend_span(movements, movement, changes, first, at + 1, log, limits, log_end)
     movements.push(movement)
     before = after
     first = at + 1
   }
 
   proof all_accounted_for(movements, changes, log, limits)
+  proof all_spanned(movements, changes, log, limits, log_end)
   movements
 }

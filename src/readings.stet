@@ -61,6 +61,7 @@ pub fn drop_repeats(readings: [Reading], edit leftovers: List<Leftover>) -> List
   claim every role: Role {
     every time: Moment {
       level_at(result, role, time) == level_at(readings, role, time)
+        and level_by(result, role, time) == level_by(readings, role, time)
     }
   }
 

@@ -77,6 +77,17 @@ pub spec fn changes_within(log: [Reading], time: Moment, span: Duration) -> Bool
   }
 }
 
+// The contacts say that it's open, and neither changes before it has had time to settle.
+pub spec fn is_settled_open(log: [Reading], time: Moment, limits: Limits) -> Bool {
+  (level_at(log, :a, time), level_at(log, :b, time)) is (:off, :on)
+    and not changes_within(log, time, limits.settle - 1us)
+}
+
+// The a or b contact has had a line by that time.
+pub spec fn is_heard_by(log: [Reading], time: Moment) -> Bool {
+  level_by(log, :a, time) is not none or level_by(log, :b, time) is not none
+}
+
 // The breaker is in that position, give or take chatter: both contacts are trusted, it doesn't
 // settle in the other position, and they don't agree for longer than a movement or a pause in
 // chatter.

@@ -249,3 +249,101 @@ proof fn all_accounted_for(
     nothing_between(last, none, changes, changes.size, log, limits)
   }
 }
+
+spec fn time_at(changes: [Reading], at: Int) -> Moment? { changes.get(at)?.time }
+
+// The breaker can't be settled open partway through a span, or the span would have ended there.
+proof fn settles_at_end(
+  movement: Movement,
+  changes: [Reading],
+  first: Int,
+  end: Int,
+  log: [Reading],
+  limits: Limits,
+  time: Moment,
+) {
+  require are_changes_of(changes, log), is_one_span(changes, first, end, limits)
+  require ends_before(movement, changes, end, log)
+  require changes[first].time <= time, is_before(time, time_at(changes, end))
+  claim if is_settled_open(log, time, limits) { movement.position == :open }
+
+  count = changes.find_where(change => change.time > time) else changes.size
+  prove first < count <= end and is_between(changes, count, time)
+  contacts_between(changes, log, count, time)
+  contacts_between(changes, log, end, movement.end)
+  if count < end {
+    next_change_is_news(changes, log, count, time, limits.settle - 1us)
+  }
+}
+
+// These movements span the log as far as the first `count` changes.
+spec fn span_changes(
+  movements: [Movement],
+  changes: [Reading],
+  count: Int,
+  log: [Reading],
+  limits: Limits,
+  log_end: Moment,
+) -> Bool {
+  (every movement in movements { movement.end <= log_end })
+    and (every i in 1..movements.size {
+      holds_until(movements[i - 1], movements[i].start(), log, limits)
+    })
+    and if movements.last() is some(last) {
+      start_at(movements, 0) == time_at(changes, 0)
+        and holds_until(last, time_at(changes, count), log, limits)
+    } else {
+      count == 0
+    }
+}
+
+proof fn extend_span(
+  movements: [Movement],
+  movement: Movement,
+  changes: [Reading],
+  first: Int,
+  end: Int,
+  log: [Reading],
+  limits: Limits,
+  log_end: Moment,
+) {
+  require are_changes_of(changes, log),
+    span_changes(movements, changes, first, log, limits, log_end)
+  require is_made_of(movement, changes, first, end, log, limits), movement.end <= log_end
+  claim span_changes(movements + [movement], changes, end, log, limits, log_end)
+
+  prove movement.start() == changes[first].time
+  prove every time: Moment {
+    if changes[first].time <= time and is_before(time, time_at(changes, end)) {
+      movement.position == :open or not is_settled_open(log, time, limits)
+    }
+  } by {
+    settles_at_end(movement, changes, first, end, log, limits, time)
+  }
+
+  prove holds_until(movement, time_at(changes, end), log, limits)
+}
+
+proof fn all_spanned(
+  movements: [Movement],
+  changes: [Reading],
+  log: [Reading],
+  limits: Limits,
+  log_end: Moment,
+) {
+  require are_changes_of(changes, log), every change in changes { change.time <= log_end }
+  require every time: Moment { is_heard_by(log, time) == is_heard_by(changes, time) }
+  require account_for(movements, changes, changes.size, log, limits)
+  require span_changes(movements, changes, changes.size, log, limits, log_end)
+  claim span_log(movements, log, limits, log_end)
+
+  prove every time: Moment {
+    if is_heard_by(log, time) { not is_before(time, start_at(movements, 0)) }
+  } by {
+    level_by_has_line(changes, :a, time)
+    level_by_has_line(changes, :b, time)
+  }
+
+  contacts_between(changes, log, changes.size, log_end)
+  if movements.last() is some(last) { contacts_between(changes, log, changes.size, last.end) }
+}

@@ -43,3 +43,9 @@ pub proof fn contact_lines_keep_order(log: [Reading]) {
     contact_lines_keep_levels(earlier, :b)
   }
 }
+
+pub proof fn level_by_has_line(log: [Reading], role: Role, time: Moment) {
+  claim if level_by(log, role, time) is not none {
+    any reading in log { reading.time <= time }
+  }
+}
