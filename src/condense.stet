@@ -6,7 +6,9 @@ import ./leftovers { Leftover, in_leftovers }
 import ./movements { Movement, find_movements, follow_log, span_log }
 import ./outages { BreakerOutages, find_outages }
 import ./readings { Reading, drop_repeats, in_readings }
-import ./rules { by_time, is_left_in_doubt, is_true_to, latest_time, readings_for }
+import ./rules {
+  by_time, has_true_outages, is_left_in_doubt, is_true_to, latest_time, readings_for,
+}
 import ./timeline {
   contact_lines, contact_lines_keep_levels, contact_lines_keep_order, contacts_agree,
 }
@@ -188,6 +190,25 @@ pub fn condense(
     }
   }
 
+  // If outages are asked for, every breaker has a row, which is true to its own lines.
+  claim (result.breakers is none) == (outage_limit is none)
+  claim if result.breakers is some(rows) and outage_limit is some(limit) {
+    rows.size == table.breakers.size and every index, breaker in table.breakers {
+      rows[index].name == breaker.name
+        and if (until else latest_time(lines)) is some(end) {
+          has_true_outages(
+            rows[index],
+            by_time(readings_for(table, index, lines, lines.size, until)),
+            breaker.limits,
+            end,
+            limit,
+          )
+        } else {
+          rows[index].position == :unknown and rows[index].outages.is_empty()
+        }
+    }
+  }
+
   var episodes = List<Episode>(), leftovers = List<Leftover>()
   var breakers = table.breakers.map(breaker => BreakerOutages { name: breaker.name })
   log = sort_by_breaker(table, lines, until, edit leftovers)
@@ -202,7 +223,14 @@ pub fn condense(
       breaker = table.breakers[index]
       history = follow_breaker(breaker, readings, log_end, edit leftovers)
       if outage_limit is some(limit) {
-        breakers[index] = find_outages(breaker, history.movements, history.episodes, log_end, limit)
+        breakers[index] = find_outages(
+          breaker,
+          history.movements,
+          history.episodes,
+          log_end,
+          limit,
+          proof_only(by_time(readings)),
+        )
       }
 
       episodes.append(take history.episodes)

@@ -245,6 +245,17 @@ pub spec fn start_at(movements: [Movement], at: Int) -> Moment? {
   movement.start()
 }
 
+// The movement is one that can only begin with the breaker closed.
+pub spec fn needs_closed(movement: Movement) -> Bool {
+  movement.kind == :opening or (movement.kind == :flicker and movement.position == :closed)
+}
+
+pub spec fn open_only_from_closed(movements: [Movement]) -> Bool {
+  every i in 1..movements.size {
+    movements[i - 1].position == :closed or not needs_closed(movements[i])
+  }
+}
+
 // The movements take up the log from its first a or b line to its end, and miss no time in which
 // the breaker was settled open.
 pub spec fn span_log(
@@ -259,6 +270,7 @@ pub spec fn span_log(
     and (every at, movement in movements {
       movement.end <= log_end and holds_until(movement, start_at(movements, at + 1), log, limits)
     })
+    and open_only_from_closed(movements)
     and is_position_at(log, log_end, movements.last()?.position else :unknown)
 }
 

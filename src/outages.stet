@@ -1,7 +1,14 @@
 // Pairs each loss of a breaker's supply with its restoration.
-import ./breakers { Breaker }
+part proofs/outages
+
+import ./breakers { Breaker, Limits }
 import ./episodes { Episode }
-import ./movements { Movement, Position }
+import ./movements { Movement, Position, follow_log, is_before, needs_closed, span_log, start_at }
+import ./readings { Reading }
+import ./rules {
+  are_apart, has_true_outages, is_in_outage, is_true_outage, is_true_to, opens_on_command,
+}
+import ./timeline { is_heard_by, is_position_at, is_settled_open, stays_at, was_until }
 
 pub type OutageKind =
   | planned    // It began with a planned_open.
@@ -94,21 +101,41 @@ fn Ongoing.outage(self, has_ended: Bool, log_end: Moment, limit: Duration) -> Ou
 }
 
 // `movements` and `episodes` are all of the breaker's. A momentary outage lasts at most `limit`.
+// `log` is all of its readings, which the claims judge the outages by.
 pub fn find_outages(
   breaker: Breaker,
   movements: [Movement],
   episodes: [Episode],
   log_end: Moment,
   limit: Duration,
+  log: ProofOnly<List<Reading>>,
 ) -> BreakerOutages {
+  spec limits = breaker.limits
+  proved require follow_log(movements, log, limits) and span_log(movements, log, limits, log_end)
+  proved require every episode in episodes { is_true_to(episode, log, limits, log_end) }
+  claim result.name == breaker.name and has_true_outages(result, log, limits, log_end, limit)
+
   reclaim = breaker.limits.reclaim
   var planned = Set<Moment>()
   for episode in episodes {
+    invariant every start in planned { opens_on_command(log, start, limits) }
+
     if episode.outcome == :planned_open { planned.add(episode.start) }
   }
 
   var outages = List<Outage>(), current: Ongoing? = none
-  for movement in movements {
+  for at, movement in movements {
+    invariant every outage in outages {
+      is_true_outage(outage, log, limits, log_end, limit)
+        and is_before(outage.until, current?.start else start_at(movements, at))
+    }
+
+    invariant are_apart(outages)
+      and cover(outages, current?.start, start_at(movements, at), log, limits)
+    invariant if current is some(ongoing) {
+      is_true_so_far(ongoing, movements, at, log, limits, log_end)
+    }
+
     if current is some(ongoing) and ongoing.has_ended(movement.start() - 1us, reclaim) {
       outages.push(ongoing.outage(true, log_end, limit))
       current = none

@@ -1,11 +1,14 @@
-// What each episode has to say about the log's lines. `condense` claims this of all that it
-// returns. Nothing here refers to how episodes are found.
+// What each episode and each outage has to say about the log's lines. `condense` claims this of all
+// that it returns. Nothing here refers to how they're found.
 import ./breakers { Limits, Role, Table }
 import ./episodes { Episode }
 import ./event_log { parse_line }
 import ./movements { Position }
+import ./outages { BreakerOutages, Outage }
 import ./readings { Reading }
-import ./timeline { is_news_at, is_position_at, stays, was_until }
+import ./timeline {
+  is_heard_by, is_news_at, is_position_at, is_settled_open, stays, stays_at, was_until,
+}
 
 // What the first `count` lines say about the breaker at this index of the table.
 pub spec fn readings_for(
@@ -151,4 +154,77 @@ pub spec fn is_left_in_doubt(episode: Episode, log_end: Moment) -> Bool {
   episode.end == log_end
     and episode.position is :moving | :unknown
     and episode.outcome is :unfinished | :unknown
+}
+
+// The breaker left the closed position at that time, just after a command to open.
+pub spec fn opens_on_command(log: [Reading], time: Moment, limits: Limits) -> Bool {
+  was_until(log, :closed, time) and any at, reading in log {
+    (reading.role, reading.is_on, reading.quality) == (:open_command, true, :good)
+      and is_news_at(log, at)
+      and 0s <= time - reading.time <= limits.command_wait
+  }
+}
+
+// An outage stops short of the log's end only with the breaker closed. Unless it's planned, it has
+// ended only if the breaker then stayed closed for the whole reclaim time.
+pub spec fn has_true_end(outage: Outage, log: [Reading], limits: Limits, log_end: Moment) -> Bool {
+  is_closed = is_position_at(log, outage.until, :closed)
+  if not outage.has_ended { return is_closed or outage.until == log_end }
+  is_closed
+    and (outage.kind == :planned
+      or (log_end - outage.until >= limits.reclaim and every time: Moment {
+        if 0s <= time - outage.until <= limits.reclaim { stays_at(log, :closed, time, limits) }
+      }))
+}
+
+pub spec fn has_true_kind(outage: Outage, log: [Reading], limits: Limits, limit: Duration) -> Bool {
+  length = outage.until - outage.start
+  match outage.kind {
+    :planned => outage.openings == 1 and opens_on_command(log, outage.start, limits)
+    :sustained => length - outage.doubt > limit
+    :momentary => outage.has_ended and length <= limit and was_until(log, :closed, outage.start)
+    :unknown => true
+  }
+}
+
+pub spec fn is_true_outage(
+  outage: Outage,
+  log: [Reading],
+  limits: Limits,
+  log_end: Moment,
+  limit: Duration,
+) -> Bool {
+  outage.start <= outage.until <= log_end
+    and 0s <= outage.doubt <= outage.until - outage.start
+    and has_true_end(outage, log, limits, log_end)
+    and has_true_kind(outage, log, limits, limit)
+}
+
+pub spec fn is_in_outage(outages: [Outage], time: Moment) -> Bool {
+  any outage in outages { outage.start <= time <= outage.until }
+}
+
+// Each is over before the next starts, so no moment is in two.
+pub spec fn are_apart(outages: [Outage]) -> Bool {
+  every later in 0..outages.size {
+    every earlier in 0..later { outages[earlier].until < outages[later].start }
+  }
+}
+
+// `log` is all the lines of the breaker.
+pub spec fn has_true_outages(
+  breaker: BreakerOutages,
+  log: [Reading],
+  limits: Limits,
+  log_end: Moment,
+  limit: Duration,
+) -> Bool {
+  is_position_at(log, log_end, breaker.position)
+    and (every outage in breaker.outages { is_true_outage(outage, log, limits, log_end, limit) })
+    and are_apart(breaker.outages)
+    and every time: Moment {
+      if time <= log_end and is_heard_by(log, time) and is_settled_open(log, time, limits) {
+        is_in_outage(breaker.outages, time)
+      }
+    }
 }

@@ -286,6 +286,7 @@ spec fn span_changes(
   log_end: Moment,
 ) -> Bool {
   (every movement in movements { movement.end <= log_end })
+    and open_only_from_closed(movements)
     and (every i in 1..movements.size {
       holds_until(movements[i - 1], movements[i].start(), log, limits)
     })
@@ -310,8 +311,10 @@ proof fn extend_span(
   require are_changes_of(changes, log),
     span_changes(movements, changes, first, log, limits, log_end)
   require is_made_of(movement, changes, first, end, log, limits), movement.end <= log_end
+  require account_for(movements, changes, first, log, limits)
   claim span_changes(movements + [movement], changes, end, log, limits, log_end)
 
+  if movements.last() is some(last) { contacts_between(changes, log, first, last.end) }
   prove movement.start() == changes[first].time
   prove every time: Moment {
     if changes[first].time <= time and is_before(time, time_at(changes, end)) {
