@@ -268,7 +268,6 @@ proof fn settles_at_end(
   claim if is_settled_open(log, time, limits) { movement.position == :open }
 
   count = changes.find_where(change => change.time > time) else changes.size
-  prove first < count <= end and is_between(changes, count, time)
   contacts_between(changes, log, count, time)
   contacts_between(changes, log, end, movement.end)
   if count < end {
@@ -315,7 +314,6 @@ proof fn extend_span(
   claim span_changes(movements + [movement], changes, end, log, limits, log_end)
 
   if movements.last() is some(last) { contacts_between(changes, log, first, last.end) }
-  prove movement.start() == changes[first].time
   prove every time: Moment {
     if changes[first].time <= time and is_before(time, time_at(changes, end)) {
       movement.position == :open or not is_settled_open(log, time, limits)
@@ -323,8 +321,6 @@ proof fn extend_span(
   } by {
     settles_at_end(movement, changes, first, end, log, limits, time)
   }
-
-  prove holds_until(movement, time_at(changes, end), log, limits)
 }
 
 proof fn all_spanned(
@@ -348,5 +344,4 @@ proof fn all_spanned(
   }
 
   contacts_between(changes, log, changes.size, log_end)
-  if movements.last() is some(last) { contacts_between(changes, log, changes.size, last.end) }
 }
