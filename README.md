@@ -1,6 +1,6 @@
 # condense
 
-Condenses a substation's log of contact changes into one record for each episode, telling successful reclosures from lockouts, chattering contacts and planned switching. Every line of the log is listed in one episode or among the leftovers.
+Condenses a substation's log of contact changes into one record for each episode, telling successful reclosures from lockouts, chattering contacts and planned switching. Every line of the log is listed in one episode or among the leftovers. It can also report each breaker's outages, and which breakers are still open.
 
     stet build
     tmp/main examples/breakers.csv examples/storm.log
@@ -22,6 +22,7 @@ idle_command          1  37
 
 The arguments are `TABLE [LOG]`. With no log, or `-`, it reads standard input.
 - `--json` prints a line of JSON for each episode and each leftover.
+- `--outages 5m` adds the [outages](#outages), and calls those of over five minutes sustained.
 - `--until '2027-01-08 06:00'` says when the log ends. Otherwise it ends at its latest time, so an episode near the end may be `unfinished`.
 
 It exits with 0, or with 1 if the report lists malformed lines, 2 if the arguments or the table are wrong or a file can't be read, and 3 if the output couldn't be written. A closed pipe, as with `| head`, ends it quietly with 141.
@@ -79,6 +80,46 @@ An episode lasts from its first change to its last, or to the log's end if the b
 | `unused_command` | is a command that no operation answered |
 | `idle_command` | has a command's contact going off, or only reports its state |
 
+## Outages
+An episode lasts only while the breaker is working, so Harbor's lockout above shows as 16 seconds though its customers were off for 47 minutes. `--outages LIMIT` pairs each trip with its restoration. LIMIT is written like the table's times, and one that's missing, negative or unreadable exits with 2. It adds two tables after the leftovers, and changes nothing else. With `--outages 5m`, the example gains:
+
+```text
+BREAKER    START                    END                      KIND        SECONDS  DOUBT  OPENINGS
+Mill Road  2027-01-08 03:14:07.120  2027-01-08 03:14:07.721  momentary     0.601  0.000         1
+Harbor     2027-01-08 03:15:30.004  2027-01-08 04:02:10.243  sustained  2800.239  0.000         3
+
+BREAKER    POSITION  MOMENTARY  SUSTAINED  UNKNOWN   SECONDS
+Mill Road  closed            1          0        0     0.000
+Harbor     closed            0          1        0  2800.239
+Quarry     unknown           0          0        0     0.000
+```
+
+**A gap in the link with no `BAD` line can hide an outage.** It counts as time in which nothing happened, so a breaker that opened and closed again during the gap shows none.
+
+Here a *movement* runs from a breaker's first change until it settles or the log ends. First status lines and doubt, such as a `BAD` line or a contact that sticks, are movements too. Chatter and flickers, even slow ones, are not, and affect no outage. `--until` sets the log's end here too.
+- **An outage starts** at the first change of a movement that leaves the breaker open, unless one is going on. If `GOOD` first lines show that it was open beforehand, one starts at the first line of its a or b contact. Doubt that doesn't leave it open starts none.
+- **It ends** at the last change of a movement that leaves the breaker closed. If it began with a `planned_open`, that's the next such movement. Otherwise the log has to go on for all of `reclaim`, with no movement beginning in that time. So closing onto a fault continues a lockout's outage, but after planned work it starts a new one.
+
+The first table has the outages in order of start, and then in the table's order, or says `No outages.`
+
+| Column | Meaning |
+|-|-|
+| END | It's `-` if the outage hasn't ended. |
+| SECONDS | From START to END. With no END, it runs to the log's end, or to the last movement's end if that left the breaker closed. |
+| DOUBT | The time in its movements, other than openings and closings within `travel`. If such a movement begins with a `STATUS` line, or with the breaker closed, the doubt reaches back to the end of the movement before, or to START if that's later or there was none. |
+| OPENINGS | Its openings, counted as an episode's are. |
+
+| KIND, the first that fits | The outage |
+|-|-|
+| `planned` | began with a `planned_open` |
+| `sustained` | has SECONDS less DOUBT over LIMIT |
+| `momentary` | began with a counted opening, has ended, and has SECONDS of at most LIMIT |
+| `unknown` | is none of those |
+
+The second table has a row for each breaker in the table's order, even one that the log never mentions, or says `No breakers.` POSITION is where it is at the log's end, by the same rule as an episode's, so those that are still out show as `open`. MOMENTARY, SUSTAINED and UNKNOWN count its outages of those kinds. SECONDS adds up SECONDS less DOUBT over its sustained ones.
+
+With `--json`, the `outage` records and then the `breaker` records follow the leftovers. Their fields are the columns in lower case, and an END of `-` is `null`.
+
 ## What's proved, and what's tested
 These are proved of the episodes and leftovers that `condense` returns, for every table and every log:
 - **Lines.** Every line's number is in exactly one episode or among the leftovers.
@@ -86,6 +127,13 @@ These are proved of the episodes and leftovers that `condense` returns, for ever
 - **Counts.** For each opening or closing that an episode counts, it lists a `GOOD` line of each contact that goes that way, and that differs from that contact's line before it. So a `STATUS` line, a line that repeats the one before it, or one contact's chatter never makes an operation. Chatter, a flicker and an unseen change count none.
 - **Verdicts.** A `reclosed`, `lockout` or `no_reclose` episode began with the breaker closed. A reclosure has as many closings as openings, a lockout has one closing fewer, and both have at least one. A `no_reclose` has one opening alone. The log goes on for the whole of `reclaim` or `reclose_wait`, and the breaker stays closed after a reclosure, and open after the other two. That allows for chatter, which may last the whole wait: no contact is untrusted, and with no change of a contact, it never holds the other position for `settle`, nor do its contacts agree for longer than both `travel` and `chatter_gap`.
 - **Planned switching.** A `planned_open` is one opening, from closed to open within `travel`. It lists a `GOOD` line that has that breaker's `open_command` on, and differs from that contact's line before it, at most `command_wait` before the change that the episode starts with. The same goes for `planned_close`, the other way round.
+
+These are proved of the outages that it returns, if they're asked for:
+- **None is missed.** From a breaker's first a or b line to the log's end, whenever its contacts say open and neither changes within `settle`, it's in an outage. No two of its outages overlap, and one stops short of the log's end only at a moment when the contacts say closed.
+- **Ends.** An outage that isn't planned has an END only if the log goes on for all of `reclaim`, and the breaker stays closed for that time. That allows for chatter, as a verdict does.
+- **Planned outages.** A `planned` outage counts exactly one opening. The breaker was closed until its start, and a `GOOD` line that differs from that contact's line before it has `open_command` on, at most `command_wait` earlier.
+- **Other kinds.** DOUBT is between zero and SECONDS. A `sustained` outage is over LIMIT without its DOUBT. A `momentary` one began with the breaker closed, has ended, and is within LIMIT.
+- **Breakers.** Each has a row, whose position is `open` or `closed` exactly when its lines say so at the log's end.
 
 The claims are on `condense` in [src/condense.stet](src/condense.stet). [src/rules.stet](src/rules.stet) has their terms, and [src/timeline.stet](src/timeline.stet) defines what the lines say at a given time: a contact is as its latest line has it, and before a first line that's `GOOD` it was in the other state.
 
@@ -97,7 +145,8 @@ The proofs stop there, and these are only tested:
 - That a command which is repeated after a `BAD` line isn't given again. The step that picks out the commands is proved to refuse it, but the claims on `condense` don't say so.
 - That a closing which may have been an automatic attempt isn't called `closed`.
 - Where one episode ends and the next begins, and so the durations. Also that an episode lists no lines but its own, the choice between `moving` and `unknown` or `chatter` and `flicker`, each leftover's reason, and the order of the records.
+- That an outage is real, starts no earlier than it should, and ends as soon as it may. The claims would allow one outage for the whole log, or `unknown` in place of any kind. The amount of DOUBT, the OPENINGS of an outage that isn't planned, and each breaker's totals are only tested too.
 
-The tests have cases at each time limit, generated storms whose outcomes are known, and generated noise with ties and bounces. On the noise, the counts are compared with a plain model, and both reports are read back. A log of a million lines takes under a second and 150 to 300 MB, since the whole log is held in memory.
+The tests have cases at each time limit, generated storms whose outcomes are known, and generated noise with ties and bounces. On the noise, the counts and the outages are compared with plain models, and both reports are read back. A log of a million lines takes under a second and 150 to 300 MB, since the whole log is held in memory.
 
 No rule relies on a check at run time. It isn't proved that the command never panics.

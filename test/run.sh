@@ -1,5 +1,5 @@
 #!/bin/sh
-# Runs the built program, $PROGRAM, on the example in README.md, and checks its exit codes.
+# Runs the built program, $PROGRAM, on the examples in README.md, and checks its exit codes.
 set -eu
 examples=$(dirname "$0")/../examples
 
@@ -17,6 +17,8 @@ expect_exit() {
 
 expect_exit 0 "$examples/breakers.csv" "$examples/storm.log" > out
 diff "$examples/storm.txt" out
+expect_exit 0 "$examples/breakers.csv" "$examples/storm.log" --outages 5m > out
+diff "$examples/storm-outages.txt" out
 
 echo noise | expect_exit 1 "$examples/breakers.csv" > out
 expect_exit 2 "$examples/breakers.csv" missing
