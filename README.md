@@ -116,7 +116,7 @@ The first table has the outages in order of start, and then in the table's order
 | `momentary` | began with a counted opening, has ended, and has SECONDS of at most LIMIT |
 | `unknown` | is none of those |
 
-The second table has a row for each breaker in the table's order, even one that the log never mentions, or says `No breakers.` POSITION is where it is at the log's end, by the same rule as an episode's, so those that are still out show as `open`. MOMENTARY, SUSTAINED and UNKNOWN count its outages of those kinds. SECONDS adds up SECONDS less DOUBT over its sustained ones.
+The second table has a row for each breaker in the table's order, even one that the log never mentions, or says `No breakers.` POSITION is where it is at the log's end, by the same rule as an episode's. MOMENTARY, SUSTAINED and UNKNOWN count its outages of those kinds. SECONDS adds up SECONDS less DOUBT over its sustained ones.
 
 With `--json`, the `outage` records and then the `breaker` records follow the leftovers. Their fields are the columns in lower case, and an END of `-` is `null`.
 
