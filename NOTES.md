@@ -1,8 +1,10 @@
 # Notes
 
 ## Open questions about the spec
-- **Does a planned outage end if the breaker is closed onto a fault and trips before it settles?** It doesn't, since no movement left it closed, so it stays `planned`. The same goes for a closing and a trip that are hidden by doubt. Neither is counted as an opening, and the time in doubt shows under DOUBT. The alternative is to start a new outage there, but a bad line during planned work would then start one too.
-- **Is a contact that sticks and comes back a slow flicker?** It is up to the longer of `travel` and `chatter_gap`. Beyond that it's doubt, as is a contact that's still away when the log ends, even partway through chatter. Within `reclaim`, that keeps an outage going. The alternative is to ignore it, but the breaker may not have stayed closed.
+- **With `--from`, is an episode or an outage "earlier" if it began before TIME and is still going on?** It isn't, so it's printed. Leaving it out would lose the episode's later lines (rule 1), or hide a breaker whose contacts agree (rule 2) or that's still open (rule 7). That goes even for a TIME after the log's last line.
+- **Should such an outage count only its time within the shift?** It keeps its real START, SECONDS and KIND, so it's counted in the report of each shift that it touches, and the shifts' SECONDS don't add up to the week's. The alternative is to measure from TIME, but a long outage could then look momentary.
+- **Should such an episode list its old lines?** It doesn't, since the ticket makes every old line `before_start`. So its counts can take in lines that it doesn't list, and it may list none. The alternative is to leave those lines in the episode.
+- **Which shift gets a verdict that's still awaited at the handover?** Neither does, if the episode's last change was before TIME: it's `unfinished` in one report, and too early for the next. The same goes for the END of an outage whose `reclaim` runs over the handover. The alternative is to print them until their wait is over.
 
 ## Rules that must always hold
 1. Every line of my log is in exactly one episode or in the leftover list.
@@ -29,6 +31,8 @@
 - Contacts that agree during chatter don't spoil a verdict, as long as they keep changing. The chatter, or `unknown` for a slow flicker, gets a record beside the `reclosed` or `lockout`.
 - Every line that can be read shows how long the log goes on, even a `BAD` one or one of an unlisted contact. So one wrong time far in the future settles every verdict, unless `--until` is given.
 - Times have no zone, and are on one clock that never steps. A log that crosses a daylight-saving change has to be in UTC, and a line in a leap second is malformed.
+- A planned outage goes on, and stays `planned`, if the breaker is closed onto a fault and trips before it settles, or if doubt hides the closing and the trip. Neither is counted as an opening, and the time in doubt shows under DOUBT.
+- A contact that sticks and comes back is a slow flicker up to the longer of `travel` and `chatter_gap`. Beyond that it's doubt, as is a contact that's still away when the log ends, even partway through chatter. Within `reclaim`, that keeps an outage going.
 
 ### Episodes
 - Lines with the same time keep the log's order. A second line with the same time, contact and state is a repeat, even if the contact changed in between, unless it takes the contact back to the state of its last line with that time.
@@ -50,3 +54,8 @@
 - A commanded opening that takes longer than `travel` is no `planned_open`, so its outage isn't planned. Nor does a `planned_open` make an outage planned if that's already going on.
 - A repeat is no part of a movement. So a status line that confirms the position neither adds doubt nor limits how far later doubt reaches back.
 - An outage that `GOOD` first lines show starts at the first a or b line, even if that line is part of a flicker.
+
+### Shifts
+- `--from` only chooses what's printed. The old lines still say where each breaker was, what's a repeat and which commands were given, and TIME never moves the log's end.
+- A line is old if its time is before TIME, and every old line is `before_start`, even a command that's answered in the shift.
+- An episode or an outage that ends exactly at TIME belongs to the shift. So does an outage with no END, even if the breaker is closed and only `reclaim` is still to run.
