@@ -17,6 +17,7 @@ pub data Condensed {
   episodes: List<Episode>,                 // in order of their start
   leftovers: List<Leftover>,               // in order of their line
   breakers: List<BreakerOutages>? = none,  // in the table's order, if outages were asked for
+  log_end: Moment? = none,                 // unless it wasn't given and no line has a time
 }
 
 // `by_breaker` is in the table's order. `latest` is the latest time on any line.
@@ -239,5 +240,10 @@ pub fn condense(
 
   episodes.sort_by(episode => episode.start)
   leftovers.sort_by(leftover => leftover.line)
-  Condensed { episodes, leftovers, breakers: if outage_limit is none { none } else { breakers } }
+  Condensed {
+    episodes,
+    leftovers,
+    breakers: if outage_limit is none { none } else { breakers },
+    log_end: until else log.latest,
+  }
 }

@@ -3,6 +3,7 @@
 pub type Reason =
   | malformed  // It isn't in the log's format.
   | blank
+  | before_start      // It's earlier than the time that the user gave for the report's start.
   | after_end         // It's later than the time that the user gave for the log's end.
   | unlisted_contact  // The table doesn't have its contact.
   | repeat            // It says nothing new.

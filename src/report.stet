@@ -15,6 +15,8 @@ fn duration(episode: Episode) -> Seconds { in_seconds(episode.end - episode.star
 
 // Writes rising line numbers as "1-4,9".
 fn line_ranges(lines: [Int]) -> Text {
+  if lines.is_empty() { return "-" }
+
   var ranges = List<Text>(), first = 0
   for at, line in lines {
     if lines.get(at + 1) == line + 1 { continue }
@@ -219,6 +221,7 @@ pub fn as_json_lines(condensed: Condensed) -> Text {
 }
 
 test line_ranges {
+  []                 => "-"
   [7]                => "7"
   [1, 2, 3, 4, 9]    => "1-4,9"
   [1, 3, 5, 6, 8, 9] => "1,3,5-6,8-9"

@@ -1,0 +1,63 @@
+import ./episodes { Outcome }
+import ./fixtures { at, blinks, closes, condensed, log_of, opens }
+import ./leftovers { Reason }
+
+fn shift(script: Str, from_ms: Int, until: Moment? = at(900_000)) -> Condensed {
+  log = log_of(script)
+  cut_to_shift(
+    condensed(log, until, outage_limit: 5m),
+    log.map(line => copy line.bytes),
+    at(from_ms),
+  )
+}
+
+fn outline(result: Condensed) -> List<(Outcome, List<Int>)> {
+  result.episodes.map(episode => (episode.outcome, episode.lines))
+}
+
+fn lines_left(result: Condensed, reason: Reason) -> List<Int> {
+  result.leftovers.filter(leftover => leftover.reason == reason).map(leftover => leftover.line)
+}
+
+test "an episode is left out only if its last change is before the shift" {
+  script = opens(0) + closes(500)
+  expect outline(shift(script, 0)) == [(:reclosed, [1, 2, 3, 4])]
+  expect outline(shift(script, 540)) == [(:reclosed, [4])]
+  expect outline(shift(script, 541)) == []
+  expect lines_left(shift(script, 541), :before_start) == [1, 2, 3, 4]
+}
+
+test "a lockout that the handover falls in keeps its start, its verdict and its counts" {
+  result = shift(opens(0) + closes(500) + opens(600), 590)
+  expect result.episodes.map(e => (e.start, e.outcome, e.openings, e.closings, e.lines))
+    == [(at(0), Outcome.lockout, 2, 1, [5, 6])]
+  expect lines_left(result, :before_start) == [1, 2, 3, 4]
+}
+
+test "a command just before the shift still makes its switching planned" {
+  result = shift("900 OPEN ON; {opens(1000)}", 1000)
+  expect outline(result) == [(:planned_open, [2, 3])]
+  expect lines_left(result, :before_start) == [1]
+}
+
+test "lines that repeat old ones are no operation, and no command" {
+  result = shift("{opens(0)} 50 CLOSE ON; {opens(90_000)} 91000 CLOSE ON; {closes(91_100)}", 60_000)
+  expect outline(result) == [(:closed, [7, 8])]
+  expect lines_left(result, :repeat) == [4, 5, 6]
+}
+
+test "contacts that have agreed since before the shift are still reported" {
+  script = "0 A ON STATUS; 0 B OFF STATUS; 1000 A OFF; 5000 OTHER ON"
+  result = shift(script, each(1001, 5000, 5001), each(none, at(900_000)))
+  expect outline(result) == [(:unknown, [])]
+  expect lines_left(result, :before_start).has(3)
+}
+
+test "what a lone contact did before the shift is left out, though the position is unknown" {
+  expect outline(shift("0 A OFF; 500 A ON; 5000 OTHER ON", 6000, none)) == []
+  expect outline(shift(blinks(0), 6000, none)) == []
+}
+
+test "a start after the last line doesn't move the log's end" {
+  expect shift(opens(0), 99_000, none).log_end == at(40)
+}
