@@ -4,12 +4,18 @@ import ./condense { Condensed }
 import ./episodes { Episode }
 import ./event_log { parse_line }
 import ./leftovers { Leftover }
+import ./outages { BreakerOutages }
 
 // The log's end stops such an episode before its breaker has come to rest.
 fn is_cut_off(episode: Episode, log_end: Moment?) -> Bool {
   episode.end == log_end
     and episode.position is :moving | :unknown
     and episode.outcome is :unfinished | :unknown
+}
+
+fn drop_earlier_outages(breaker: BreakerOutages, from: Moment) -> BreakerOutages {
+  outages = breaker.outages.filter(outage => not outage.has_ended or outage.until >= from)
+  BreakerOutages { ..breaker, outages }
 }
 
 // `whole` is what `condense` made of these lines. What's still going on at `from` is kept as it is,
@@ -32,5 +38,6 @@ pub fn cut_to_shift(take whole: Condensed, lines: [List<u8>], from: Moment) -> C
   }
 
   leftovers.sort_by(leftover => leftover.line)
-  Condensed { ..whole, episodes, leftovers }
+  breakers = whole.breakers.map(rows => rows.map(row => drop_earlier_outages(row, from)))
+  Condensed { episodes, leftovers, breakers, log_end: whole.log_end }
 }

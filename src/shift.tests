@@ -1,6 +1,7 @@
 import ./episodes { Outcome }
 import ./fixtures { at, blinks, closes, condensed, log_of, opens }
 import ./leftovers { Reason }
+import ./outages { OutageKind }
 
 fn shift(script: Str, from_ms: Int, until: Moment? = at(900_000)) -> Condensed {
   log = log_of(script)
@@ -60,4 +61,33 @@ test "what a lone contact did before the shift is left out, though the position 
 
 test "a start after the last line doesn't move the log's end" {
   expect shift(opens(0), 99_000, none).log_end == at(40)
+}
+
+fn north(result: Condensed) -> BreakerOutages {
+  (result.breakers else panic("outages were asked for"))[0]
+}
+
+test "an outage is left out only if it ended before the shift" {
+  script = opens(0) + closes(500)
+  expect north(shift(script, 540)).count(:momentary) == 1
+  expect north(shift(script, 541)) == BreakerOutages { name: "North", position: :closed }
+}
+
+test "an outage that the shift inherits keeps its start, its kind and its length" {
+  result = north(shift(opens(0) + closes(400_000), 399_000))
+  expect result.outages.map(o => (o.start, o.kind)) == [(at(0), OutageKind.sustained)]
+  expect result.sustained_time() == 400_040ms
+}
+
+test "a breaker that's still out is reported, though the shift has no line at all" {
+  result = shift(opens(0) + closes(500) + opens(600), 800_000, each(none, at(900_000)))
+  expect result.episodes == []
+  expect north(result).position == :open
+  expect north(result).outages.map(o => (o.start, o.has_ended)) == [(at(0), false)]
+}
+
+test "an outage isn't left out until its reclaim time is up" {
+  script = opens(0) + closes(500)
+  expect north(shift(script, 60_000, at(60_539))).count(:unknown) == 1
+  expect north(shift(script, 60_000, at(60_540))).outages == []
 }
