@@ -6,6 +6,7 @@ import ./breakers { InvalidTable, Table, parse_limit }
 import ./condense { Condensed, condense }
 import ./event_log
 import ./report
+import ./shift { cut_to_shift }
 
 // A time as the log writes it.
 data LogTime { moment: Moment }
@@ -34,16 +35,25 @@ Limit is FromText {
 }
 
 // Condenses a substation's log of contact changes into one record for each episode.
+// For one shift's report, add --from '2027-01-08 06:00' --until '2027-01-08 14:00'.
+// It includes any episode or outage that was still going on when the shift began.
 data Options {
   table: cli.File,       // the CSV file of breakers, their contacts and their timing limits
   log: cli.FileOrDash?,  // the event log, or else standard input
+  from: LogTime?,        // when the report starts, leaving out what was over before then
   until: LogTime?,       // when the log ends, such as '2027-01-08 06:00', or else its latest time
   outages: Limit?,       // also report outages, which are sustained if they last longer than this
   json: Bool,            // print a line of JSON for each record
 }
+  where not (from is some(start) and until is some(end) and start.moment > end.moment),
+    "--from is later than --until"
 
 Options is cli.Cli {
-  table as "TABLE", log as "LOG", until as "--until TIME", outages as "--outages LIMIT"
+  table as "TABLE",
+  log as "LOG",
+  from as "--from TIME",
+  until as "--until TIME",
+  outages as "--outages LIMIT"
 }
 
 const exit_malformed_lines = 1
@@ -54,7 +64,8 @@ fn read_and_condense(options: Options) -> Condensed {
   table = Table.parse(io.read_text(options.table.path()))
   var lines = List<List<u8>>()
   io.reader_or_stdin(options.log?.path()).each_line(line => lines.push(line))
-  condense(table, lines, options.until?.moment, options.outages?.duration)
+  whole = condense(table, lines, options.until?.moment, options.outages?.duration)
+  if options.from is some(from) { cut_to_shift(whole, lines, from.moment) } else { whole }
 }
 
 fn complain(exit_code: u8, message: Str) -> u8 {

@@ -126,3 +126,28 @@ test "--outages says so if the table has no breakers" with scenarios {
       == CommandResult { stdout: "No episodes.\n\nNo leftovers.\n\nNo outages.\n\nNo breakers.\n" }
   })
 }
+
+test "--from takes a time that's no later than --until" with scenarios {
+  rest = each("", "''", "06:00", "--json", "'2027-01-08 14:00:00.001' --until '2027-01-08 14:00'")
+  with_tool(() => {
+    result = run_command("table log --from {rest}")
+    expect (result.exit_code, result.stdout) == (2, "") and result.stderr.contains("--from")
+  })
+}
+
+test "--from may equal --until, and an inherited episode with no lines shows a dash"
+    with scenarios {
+  report = """
+    START                    BREAKER  OUTCOME  SECONDS  OPENINGS  CLOSINGS  POSITION  LINES
+    1970-01-01 00:00:01.000  North    unknown   59.000         0         0  unknown   -
+
+    LEFTOVER      COUNT  LINES
+    before_start      3  1-3
+
+    """
+  input = log_of("0 A ON STATUS; 0 B OFF STATUS; 1000 A OFF").join("\n")
+  with_tool(() => {
+    expect run_command("table --from '1970-01-01 00:01' --until '1970-01-01 00:01'", input: input)
+      == CommandResult { stdout: report }
+  })
+}

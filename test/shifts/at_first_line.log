@@ -1,0 +1,6 @@
+2027-01-08 00:00:00.000 Mill.A               ON  STATUS
+2027-01-08 00:00:00.000 Mill.B               OFF STATUS
+2027-01-08 01:00:00.000 Mill.A               OFF GOOD
+2027-01-08 01:00:00.040 Mill.B               ON  GOOD
+2027-01-08 01:00:00.500 Mill.B               OFF GOOD
+2027-01-08 01:00:00.560 Mill.A               ON  GOOD

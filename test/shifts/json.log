@@ -1,0 +1,18 @@
+2027-01-08 00:00:00.000 Mill.A               ON  STATUS
+2027-01-08 00:00:00.000 Mill.B               OFF STATUS
+2027-01-08 01:00:00.000 Mill.A               OFF GOOD
+2027-01-08 01:00:00.100 Mill.A               ON  GOOD
+2027-01-08 01:00:00.200 Mill.A               OFF GOOD
+2027-01-08 01:00:00.300 Mill.A               ON  GOOD
+2027-01-08 01:00:00.400 Mill.A               OFF GOOD
+2027-01-08 01:00:00.500 Mill.A               ON  GOOD
+2027-01-08 02:00:00.000 Mill.A               OFF GOOD
+2027-01-08 02:00:00.040 Mill.B               ON  GOOD
+2027-01-08 02:00:00.500 Mill.B               OFF GOOD
+2027-01-08 02:00:00.560 Mill.A               ON  GOOD
+2027-01-08 13:00:00.000 Mill.A               OFF GOOD
+2027-01-08 13:00:00.040 Mill.B               ON  GOOD
+2027-01-08 13:00:00.500 Mill.B               OFF GOOD
+2027-01-08 13:00:00.560 Mill.A               ON  GOOD
+2027-01-08 13:00:00.700 Mill.A               OFF GOOD
+2027-01-08 13:00:00.740 Mill.B               ON  GOOD
