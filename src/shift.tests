@@ -1,15 +1,17 @@
+import random
 import ./episodes { Outcome }
 import ./fixtures { at, blinks, closes, condensed, log_of, opens }
 import ./leftovers { Reason }
 import ./outages { OutageKind }
+import ./storms { Step, log_of_steps, noise, position_at, state_at }
+
+fn shift_of(log: [Text], from_ms: Int, until: Moment?) -> Condensed {
+  whole = condensed(log, until, outage_limit: 5m)
+  cut_to_shift(whole, log.map(line => copy line.bytes), at(from_ms))
+}
 
 fn shift(script: Str, from_ms: Int, until: Moment? = at(900_000)) -> Condensed {
-  log = log_of(script)
-  cut_to_shift(
-    condensed(log, until, outage_limit: 5m),
-    log.map(line => copy line.bytes),
-    at(from_ms),
-  )
+  shift_of(log_of(script), from_ms, until)
 }
 
 fn outline(result: Condensed) -> List<(Outcome, List<Int>)> {
@@ -90,4 +92,56 @@ test "an outage isn't left out until its reclaim time is up" {
   script = opens(0) + closes(500)
   expect north(shift(script, 60_000, at(60_539))).count(:unknown) == 1
   expect north(shift(script, 60_000, at(60_540))).outages == []
+}
+
+// The shift starts at one of the noise's lines, or a millisecond to either side.
+fn handover(steps: [Step], pick: u8) -> Int {
+  (steps.get(Int(pick) % (steps.size + 1))?.ms else 0) + each(-1, 0, 1)
+}
+
+test "a shift has what the whole report has from then on" (seed: u32, pick: u8) {
+  var steps = noise(seed, true), rng = random.new(seed)
+  rng.shuffle(edit steps[..steps.size / 2])
+  (log, from) = (log_of_steps(steps), handover(steps, pick))
+  until = at(from + each(0, 30_000, 9_000_000))
+  (whole, result) = (condensed(log, until, outage_limit: 5m), shift_of(log, from, until))
+
+  expect result.episodes == whole.episodes
+    .filter(e => e.end >= at(from))
+    .map(e => Episode { ..e, lines: e.lines.filter(line => steps[line - 1].ms >= from) })
+
+  var leftovers = List<Leftover>()
+  for index, step in steps {
+    if step.ms < from {
+      leftovers.push(Leftover { line: index + 1, reason: :before_start })
+    } else {
+      leftovers.append(whole.leftovers.filter(leftover => leftover.line == index + 1))
+    }
+  }
+
+  expect result.leftovers == leftovers
+
+  earlier = north(whole).outages.count(o => o.has_ended and o.until < at(from))
+  expect north(result).outages == north(whole).outages[earlier..]
+}
+
+test "a handover loses no line, and hides no breaker that's out or in doubt" (seed: u32, pick: u8) {
+  steps = noise(seed, true)
+  from = each(handover(steps, pick), 9_000_000)
+  result = shift_of(log_of_steps(steps), from, none)
+  lines = result.episodes.flat_map(e => e.lines) + result.leftovers.map(leftover => leftover.line)
+  expect lines.sorted() == List.filled_by(steps.size, index => index + 1)
+
+  end = at((steps.last() else return).ms)
+  if position_at(steps, end) == :open { expect north(result).outages.last()?.until == end }
+  if state_at(steps, "A", end) is some(a) and state_at(steps, "B", end) == a {
+    expect result.episodes.any(e => e.end == end and e.position is :moving | :unknown)
+  }
+}
+
+test "a start at or before the earliest line changes nothing" (seed: u32) {
+  steps = noise(seed, true)
+  log = log_of_steps(steps) + ["", "LINK RESTORED"]
+  from = (steps.first()?.ms else 0) - each(0, 1)
+  expect shift_of(log, from, none) == condensed(log, outage_limit: 5m)
 }

@@ -190,13 +190,17 @@ pub fn noise(seed: u32, allow_ties: Bool) -> List<Step> {
   steps
 }
 
+pub fn log_of_steps(steps: [Step]) -> List<Text> {
+  lines = steps.map(s => "{s.ms} {s.contact} {if s.is_on { "ON" } else { "OFF" }} {s.mark}")
+  log_of(lines.join(";"))
+}
+
 pub fn condense_steps(
   steps: [Step],
   table: Str = table_text,
   limit: Duration? = none,
 ) -> Condensed {
-  lines = steps.map(s => "{s.ms} {s.contact} {if s.is_on { "ON" } else { "OFF" }} {s.mark}")
-  condensed(log_of(lines.join(";")), table: table, outage_limit: limit)
+  condensed(log_of_steps(steps), table: table, outage_limit: limit)
 }
 
 test "every line is accounted for once" (seed: u32) {

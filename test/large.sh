@@ -84,3 +84,11 @@ awk "$line"' BEGIN {
     line(t + 700, "A0", "OFF"); line(t + 720, "A0", "ON")
   }
 }' | expect_outages 1 sustained
+
+# The second half of the million lines, from the middle of a reclosure of every breaker.
+recloses | "$PROGRAM" table --json --outages 5m --from '2027-01-08 04:10:00.300' --until '2027-01-09 00:00' > out
+counts=$(for word in reclosed before_start '"kind":"momentary"'; do grep -c "$word" out; done | paste -sd ' ' -)
+if [ "$counts" != "125000 502000 125000" ]; then
+  echo "expected 125000 reclosures, 502000 old lines and 125000 outages, but got: $counts"
+  exit 1
+fi
