@@ -167,6 +167,8 @@ pub fn condense(
     in_episodes(result.episodes, n) + in_leftovers(result.leftovers, n) == Int(1 <= n <= lines.size)
   }
 
+  claim result.log_end == (until else latest_time(lines))
+
   // Each episode is true to its own breaker's lines.
   claim every episode in result.episodes {
     any index, breaker in table.breakers {

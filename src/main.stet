@@ -6,7 +6,7 @@ import ./breakers { InvalidTable, Table, parse_limit }
 import ./condense { Condensed, condense }
 import ./event_log
 import ./report
-import ./shift { cut_to_shift }
+import ./shift { condense_shift }
 
 // A time as the log writes it.
 data LogTime { moment: Moment }
@@ -64,8 +64,9 @@ fn read_and_condense(options: Options) -> Condensed {
   table = Table.parse(io.read_text(options.table.path()))
   var lines = List<List<u8>>()
   io.reader_or_stdin(options.log?.path()).each_line(line => lines.push(line))
-  whole = condense(table, lines, options.until?.moment, options.outages?.duration)
-  if options.from is some(from) { cut_to_shift(whole, lines, from.moment) } else { whole }
+  (until, limit) = (options.until?.moment, options.outages?.duration)
+  from = options.from else return condense(table, lines, until, limit)
+  condense_shift(table, lines, from.moment, until, limit)
 }
 
 fn complain(exit_code: u8, message: Str) -> u8 {

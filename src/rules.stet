@@ -19,6 +19,7 @@ pub spec fn readings_for(
   until: Moment?,
 ) -> [Reading] {
   decreases count
+  claim result.size <= count
 
   text = lines.get(count - 1) else return []
   earlier = readings_for(table, index, lines, count - 1, until)

@@ -1,16 +1,87 @@
 // Cuts the report of a whole log down to one shift. The old lines can't just be skipped, as those
 // after `--until` are, since they say where each breaker was and what it was in the middle of.
-import ./condense { Condensed }
-import ./episodes { Episode }
+part proofs/shift
+
+import ./breakers { Table }
+import ./condense { Condensed, condense }
+import ./episodes { Episode, in_episodes }
 import ./event_log { parse_line }
-import ./leftovers { Leftover }
-import ./outages { BreakerOutages }
+import ./leftovers { Leftover, in_leftovers }
+import ./outages { BreakerOutages, Outage }
+import ./rules { are_apart, by_time, is_in_outage, is_left_in_doubt, latest_time, readings_for }
+import ./timeline { contacts_agree, is_heard_by, is_settled_open }
 
 // The log's end stops such an episode before its breaker has come to rest.
 fn is_cut_off(episode: Episode, log_end: Moment?) -> Bool {
   episode.end == log_end
     and episode.position is :moving | :unknown
     and episode.outcome is :unfinished | :unknown
+}
+
+// `is_old` has an item for each line of the log.
+fn is_marked(is_old: [Bool], line: Int) -> Bool { 1 <= line <= is_old.size and is_old[line - 1] }
+
+fn later_episodes(
+  episodes: [Episode],
+  is_old: [Bool],
+  from: Moment,
+  log_end: Moment?,
+) -> List<Episode> {
+  claim every n: Int {
+    in_episodes(result, n) == if is_marked(is_old, n) { 0 } else { in_episodes(episodes, n) }
+  }
+
+  claim every kept in result {
+    any episode in episodes { is_rest_of(kept, episode) }
+  }
+
+  claim every episode in episodes {
+    if episode.end >= from or is_cut_off(episode, log_end) {
+      any kept in result { is_rest_of(kept, episode) }
+    }
+  }
+
+  var later = List<Episode>()
+  for at, episode in episodes {
+    invariant every n: Int {
+      in_episodes(later, n) == if is_marked(is_old, n) { 0 } else { in_episodes(episodes[..at], n) }
+    }
+
+    lines = episode.lines.filter(line => not is_marked(is_old, line))
+    if lines.is_empty() and episode.end < from and not is_cut_off(episode, log_end) { continue }
+    later.push(Episode { ..episode, lines })
+  }
+
+  later
+}
+
+fn with_old_lines(leftovers: [Leftover], is_old: [Bool]) -> List<Leftover> {
+  claim every n: Int {
+    in_leftovers(result, n) == if is_marked(is_old, n) { 1 } else { in_leftovers(leftovers, n) }
+  }
+
+  claim every leftover in result {
+    if is_marked(is_old, leftover.line) {
+      leftover.reason == :before_start
+    } else {
+      leftovers.has(leftover)
+    }
+  }
+
+  var listed = leftovers.filter(leftover => not is_marked(is_old, leftover.line))
+  for index in 0..is_old.size {
+    invariant every n: Int {
+      in_leftovers(listed, n)
+        == if is_marked(is_old, n) { Int(n <= index) } else { in_leftovers(leftovers, n) }
+    }
+
+    if is_old[index] {
+      listed.push(Leftover { line: index + 1, reason: :before_start })
+    }
+  }
+
+  listed.sort_by(leftover => leftover.line)
+  listed
 }
 
 fn drop_earlier_outages(breaker: BreakerOutages, from: Moment) -> BreakerOutages {
@@ -20,24 +91,88 @@ fn drop_earlier_outages(breaker: BreakerOutages, from: Moment) -> BreakerOutages
 
 // `whole` is what `condense` made of these lines. What's still going on at `from` is kept as it is,
 // except that an episode gives up its old lines.
-pub fn cut_to_shift(take whole: Condensed, lines: [List<u8>], from: Moment) -> Condensed {
-  is_old = lines.map(text => parse_line(text) is some(entry) and entry.time < from)
+fn cut_to_shift(take whole: Condensed, lines: [List<u8>], from: Moment) -> Condensed {
+  proved require lists_each_line_once(whole, lines)
+  claim lists_each_line_once(result, lines)
 
-  var episodes = List<Episode>()
-  for episode in whole.episodes {
-    own = episode.lines.filter(line => not is_old[line - 1])
-    if own.is_empty() and episode.end < from and not is_cut_off(episode, whole.log_end) { continue }
-    episodes.push(Episode { ..episode, lines: own })
-  }
-
-  var leftovers = whole.leftovers.filter(leftover => not is_old[leftover.line - 1])
-  for index in 0..lines.size {
-    if is_old[index] {
-      leftovers.push(Leftover { line: index + 1, reason: :before_start })
+  // Every old line is `before_start`, and the other leftovers are as they were.
+  claim every n: Int {
+    if is_old_line(lines, n, from) {
+      result.leftovers.has(Leftover { line: n, reason: :before_start })
     }
   }
 
-  leftovers.sort_by(leftover => leftover.line)
+  claim every leftover in result.leftovers {
+    is_old_line(lines, leftover.line, from) or (old whole).leftovers.has(leftover)
+  }
+
+  // No episode is made up or judged anew, and none that reaches the shift is lost.
+  claim every kept in result.episodes {
+    any episode in (old whole).episodes { is_rest_of(kept, episode) }
+  }
+
+  claim every episode in (old whole).episodes {
+    if episode.end >= from
+        or ((old whole).log_end is some(end) and is_left_in_doubt(episode, end)) {
+      any kept in result.episodes { is_rest_of(kept, episode) }
+    }
+  }
+
+  // The outages that ended earlier are left out, and no others.
+  claim (result.breakers is none) == ((old whole).breakers is none)
+  claim if has_old_line(lines, from)
+      and result.breakers is some(kept)
+      and (old whole).breakers is some(rows) {
+    kept.size == rows.size
+      and every index, row in rows { has_later_outages(kept[index], row, from) }
+  }
+
+  // A start at or before the earliest line changes nothing.
+  claim if not has_old_line(lines, from) { identical(result, old whole) }
+
+  is_old = lines.map(text => parse_line(text) is some(entry) and entry.time < from)
+  if not is_old.has(true) { return whole }
+
+  prove every n: Int { is_marked(is_old, n) == is_old_line(lines, n, from) }
+  episodes = later_episodes(whole.episodes, is_old, from, whole.log_end)
+  leftovers = with_old_lines(whole.leftovers, is_old)
   breakers = whole.breakers.map(rows => rows.map(row => drop_earlier_outages(row, from)))
   Condensed { episodes, leftovers, breakers, log_end: whole.log_end }
+}
+
+// Like `condense`, but the report starts at `from`.
+pub fn condense_shift(
+  table: Table,
+  lines: [List<u8>],
+  from: Moment,
+  until: Moment?,
+  outage_limit: Duration?,
+) -> Condensed {
+  claim lists_each_line_once(result, lines)
+
+  // Whenever the shift starts, even after the log's end, it hides no breaker that's in doubt or
+  // out.
+  claim every index, breaker in table.breakers {
+    if (until else latest_time(lines)) is some(end)
+        and contacts_agree(by_time(readings_for(table, index, lines, lines.size, until)), end) {
+      any episode in result.episodes {
+        episode.breaker == breaker.name and is_left_in_doubt(episode, end)
+      }
+    }
+  }
+
+  claim every index, breaker in table.breakers {
+    log = by_time(readings_for(table, index, lines, lines.size, until))
+    if (until else latest_time(lines)) is some(end) and result.breakers is some(rows) {
+      are_apart(rows[index].outages) and every time: Moment {
+        if min(from, end) <= time <= end
+            and is_heard_by(log, time)
+            and is_settled_open(log, time, breaker.limits) {
+          is_in_outage(rows[index].outages, time)
+        }
+      }
+    }
+  }
+
+  cut_to_shift(condense(table, lines, until, outage_limit), lines, from)
 }

@@ -1,13 +1,12 @@
 import random
 import ./episodes { Outcome }
-import ./fixtures { at, blinks, closes, condensed, log_of, opens }
+import ./fixtures { at, blinks, closes, condensed, log_of, opens, table_text }
 import ./leftovers { Reason }
 import ./outages { OutageKind }
 import ./storms { Step, log_of_steps, noise, position_at, state_at }
 
 fn shift_of(log: [Text], from_ms: Int, until: Moment?) -> Condensed {
-  whole = condensed(log, until, outage_limit: 5m)
-  cut_to_shift(whole, log.map(line => copy line.bytes), at(from_ms))
+  condense_shift(Table.parse(table_text), log.map(line => copy line.bytes), at(from_ms), until, 5m)
 }
 
 fn shift(script: Str, from_ms: Int, until: Moment? = at(900_000)) -> Condensed {

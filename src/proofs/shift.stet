@@ -1,0 +1,33 @@
+// The terms of the claims on a shift's report.
+part of shift
+
+// The line with this number can be read, and its time is before `from`.
+spec fn is_old_line(lines: [List<u8>], n: Int, from: Moment) -> Bool {
+  lines.get(n - 1) is some(text) and parse_line(text) is some(entry) and entry.time < from
+}
+
+spec fn has_old_line(lines: [List<u8>], from: Moment) -> Bool {
+  any n in 1..=lines.size { is_old_line(lines, n, from) }
+}
+
+spec fn lists_each_line_once(report: Condensed, lines: [List<u8>]) -> Bool {
+  every n: Int {
+    in_episodes(report.episodes, n) + in_leftovers(report.leftovers, n) == Int(1 <= n <= lines.size)
+  }
+}
+
+// `kept` is that episode, though it may list fewer lines.
+spec fn is_rest_of(kept: Episode, episode: Episode) -> Bool {
+  Episode { ..kept, lines: episode.lines } == episode
+    and every line in kept.lines { episode.lines.has(line) }
+}
+
+// `kept` is that breaker's row, less just the outages that ended before `from`.
+spec fn has_later_outages(kept: BreakerOutages, row: BreakerOutages, from: Moment) -> Bool {
+  (kept.name, kept.position) == (row.name, row.position)
+    and (not are_apart(row.outages) or are_apart(kept.outages))
+    and every outage: Outage {
+      kept.outages.has(outage)
+        == (row.outages.has(outage) and not (outage.has_ended and outage.until < from))
+    }
+}
