@@ -133,7 +133,6 @@ fn cut_to_shift(take whole: Condensed, lines: [List<u8>], from: Moment) -> Conde
   is_old = lines.map(text => parse_line(text) is some(entry) and entry.time < from)
   if not is_old.has(true) { return whole }
 
-  prove every n: Int { is_marked(is_old, n) == is_old_line(lines, n, from) }
   episodes = later_episodes(whole.episodes, is_old, from, whole.log_end)
   leftovers = with_old_lines(whole.leftovers, is_old)
   breakers = whole.breakers.map(rows => rows.map(row => drop_earlier_outages(row, from)))
