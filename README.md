@@ -23,6 +23,7 @@ idle_command          1  37
 The arguments are `TABLE [LOG]`. With no log, or `-`, it reads standard input.
 - `--json` prints a line of JSON for each episode and each leftover.
 - `--outages 5m` adds the [outages](#outages), and calls those of over five minutes sustained.
+- `--from '2027-01-08 04:00'` starts the report at that time, as for [one shift](#one-shift).
 - `--until '2027-01-08 06:00'` says when the log ends. Otherwise it ends at its latest time, so an episode near the end may be `unfinished`.
 
 It exits with 0, or with 1 if the report lists malformed lines, 2 if the arguments or the table are wrong or a file can't be read, and 3 if the output couldn't be written. A closed pipe, as with `| head`, ends it quietly with 141.
@@ -73,6 +74,7 @@ An episode lasts from its first change to its last, or to the log's end if the b
 | Leftover | The line |
 |-|-|
 | `malformed`, `blank` | isn't in the log's format |
+| `before_start` | is earlier than `--from` |
 | `after_end` | is later than `--until` |
 | `unlisted_contact` | names a contact that isn't in the table |
 | `repeat` | says nothing new |
@@ -120,8 +122,41 @@ The second table has a row for each breaker in the table's order, even one that 
 
 With `--json`, the `outage` records and then the `breaker` records follow the leftovers. Their fields are the columns in lower case, and an END of `-` is `null`.
 
+## One shift
+`--from TIME` reports from TIME to the log's end. TIME is written as for `--until`, and one that's missing, unreadable or later than `--until` exits with 2. It works with `--json` and `--outages`. This is the report of the shift that took over after the storm:
+
+    tmp/main examples/breakers.csv examples/storm.log --outages 5m \
+      --from '2027-01-08 04:00' --until '2027-01-08 12:00'
+
+```text
+START                    BREAKER  OUTCOME          SECONDS  OPENINGS  CLOSINGS  POSITION  LINES
+2027-01-08 03:31:12.500  Quarry   unknown        30527.500         0         0  unknown   -
+2027-01-08 04:02:10.180  Harbor   planned_close      0.063         0         1  closed    34-36
+
+LEFTOVER          COUNT  LINES
+before_start         33  1-33
+unlisted_contact      1  38
+idle_command          1  37
+
+BREAKER  START                    END                      KIND        SECONDS  DOUBT  OPENINGS
+Harbor   2027-01-08 03:15:30.004  2027-01-08 04:02:10.243  sustained  2800.239  0.000         3
+
+BREAKER    POSITION  MOMENTARY  SUSTAINED  UNKNOWN   SECONDS
+Mill Road  closed            0          0        0     0.000
+Harbor     closed            0          1        0  2800.239
+Quarry     unknown           0          0        0     0.000
+```
+
+- **Old lines** are those whose time is before TIME, wherever they are in the file. They're all listed as `before_start`, by their numbers in the whole log. Malformed and blank lines have no time, so they're listed as usual. The old lines are still read, to know where each breaker was and what it was doing, so give it the whole log.
+- **What was over before TIME is left out,** like Mill Road's reclosure and its outage. That's an episode whose last change is earlier, unless its breaker never came to rest, and an outage whose END is earlier. The breakers' counts and SECONDS take in only the outages that are printed.
+- **What was still going on is printed whole,** like Harbor's outage and Quarry's stuck contact. It has a START before TIME, and the same outcome, kind, counts and SECONDS as without `--from`. But an episode lists only the shift's lines, or `-` if it has none.
+
+**An outage that spans a handover counts in both shifts,** so don't add their totals together. And an episode whose last change comes just before the handover can be `unfinished` in one shift's report and left out of the next. Give an earlier TIME to see its verdict.
+
+Without `--until`, the log still ends at its latest time, even if TIME is later. The report then has only the outages with no END, and the episodes of breakers that never came to rest.
+
 ## What's proved, and what's tested
-These are proved of the episodes and leftovers that `condense` returns, for every table and every log:
+These are proved of the episodes and leftovers that `condense` returns, which are the report without `--from`, for every table and every log:
 - **Lines.** Every line's number is in exactly one episode or among the leftovers.
 - **Positions.** An episode's position is `open` or `closed` exactly when its breaker's lines say so at the episode's end. If the contacts agree then, it's `moving` or `unknown`. And if they agree when the log ends, the breaker has an episode that lasts until then, as moving or unknown.
 - **Counts.** For each opening or closing that an episode counts, it lists a `GOOD` line of each contact that goes that way, and that differs from that contact's line before it. So a `STATUS` line, a line that repeats the one before it, or one contact's chatter never makes an operation. Chatter, a flicker and an unseen change count none.
@@ -135,7 +170,14 @@ These are proved of the outages that it returns, if they're asked for:
 - **Other kinds.** DOUBT is between zero and SECONDS. A `sustained` outage is over LIMIT without its DOUBT. A `momentary` one began with the breaker closed, has ended, and is within LIMIT.
 - **Breakers.** Each has a row, whose position is `open` or `closed` exactly when its lines say so at the log's end.
 
-The claims are on `condense` in [src/condense.stet](src/condense.stet). [src/rules.stet](src/rules.stet) has their terms, and [src/timeline.stet](src/timeline.stet) defines what the lines say at a given time: a contact is as its latest line has it, and before a first line that's `GOOD` it was in the other state.
+These are proved of a shift, which is cut from that report:
+- **Lines.** Every line's number is still listed exactly once. Every old line is `before_start`, and the other leftovers are as they were.
+- **Episodes.** Each is one of the whole report's, with the same times, outcome, position and counts, and no lines but its own. None that ends at TIME or later is left out. So the rules above hold, except that a change or a command which they say is listed may be under `before_start`.
+- **Outages.** Each is one of the whole report's, unchanged, and only those that ended before TIME are left out. Each breaker's position is as it was.
+- **Nothing is hidden.** A breaker that's settled open from TIME on, or at the log's end, is in exactly one outage, as above. One whose contacts agree when the log ends has an episode that says so.
+- **An early TIME.** If no line is before TIME, the report is unchanged.
+
+The claims are on `condense` in [src/condense.stet](src/condense.stet), and for shifts in [src/shift.stet](src/shift.stet). [src/rules.stet](src/rules.stet) has their terms, and [src/timeline.stet](src/timeline.stet) defines what the lines say at a given time: a contact is as its latest line has it, and before a first line that's `GOOD` it was in the other state.
 
 The proofs stop there, and these are only tested:
 - Reading the table and each line's columns, and printing the report. The claims take the parsers' answers as given.
@@ -146,6 +188,7 @@ The proofs stop there, and these are only tested:
 - That a closing which may have been an automatic attempt isn't called `closed`.
 - Where one episode ends and the next begins, and so the durations. Also that an episode lists no lines but its own, the choice between `moving` and `unknown` or `chatter` and `flicker`, each leftover's reason, and the order of the records.
 - That an outage is real, starts no earlier than it should, and ends as soon as it may. The claims would allow one outage for the whole log, or `unknown` in place of any kind. The amount of DOUBT, the OPENINGS of an outage that isn't planned, and each breaker's totals are only tested too.
+- That a shift leaves out every episode and outage that was over before it, that it prints the others once each and in order, and that only old lines are `before_start`. Also that the report which is cut is the one for the options given.
 
 The tests have cases at each time limit, generated storms whose outcomes are known, and generated noise with ties and bounces. On the noise, the counts and the outages are compared with plain models, and both reports are read back. A log of a million lines takes under a second and 150 to 300 MB, since the whole log is held in memory.
 

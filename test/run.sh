@@ -19,6 +19,9 @@ expect_exit 0 "$examples/breakers.csv" "$examples/storm.log" > out
 diff "$examples/storm.txt" out
 expect_exit 0 "$examples/breakers.csv" "$examples/storm.log" --outages 5m > out
 diff "$examples/storm-outages.txt" out
+expect_exit 0 "$examples/breakers.csv" "$examples/storm.log" --outages 5m \
+  --from '2027-01-08 04:00' --until '2027-01-08 12:00' > out
+diff "$examples/storm-shift.txt" out
 
 echo noise | expect_exit 1 "$examples/breakers.csv" > out
 expect_exit 2 "$examples/breakers.csv" missing
