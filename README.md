@@ -156,39 +156,48 @@ Quarry     unknown           0          0        0     0.000
 Without `--until`, the log still ends at its latest time, even if TIME is later. The report then has only the outages with no END, and the episodes of breakers that never came to rest.
 
 ## What's proved, and what's tested
-These are proved of the episodes and leftovers that `condense` returns, which are the report without `--from`, for every table and every log:
+What's proved holds for every table and every log. It's stated with three terms:
+- A *seen change* is a `GOOD` line that differs from that contact's line before it, if it has one.
+- A breaker is *settled open* when its contacts say open, and neither changes within `settle`.
+- A breaker *stays* closed, or open, if it does no more than chatter, which may last the whole wait. No contact is `BAD`, and it never settles in the other position. If its contacts agree, one of them changes within `travel` or `chatter_gap`, whichever is longer.
+
+These are proved of the episodes and leftovers, without `--from`:
 - **Lines.** Every line's number is in exactly one episode or among the leftovers.
 - **Positions.** An episode's position is `open` or `closed` exactly when its breaker's lines say so at the episode's end. If the contacts agree then, it's `moving` or `unknown`. And if they agree when the log ends, the breaker has an episode that lasts until then, as moving or unknown.
-- **Counts.** For each opening or closing that an episode counts, it lists a `GOOD` line of each contact that goes that way, and that differs from that contact's line before it. So a `STATUS` line, a line that repeats the one before it, or one contact's chatter never makes an operation. Chatter, a flicker and an unseen change count none.
-- **Verdicts.** A `reclosed`, `lockout` or `no_reclose` episode began with the breaker closed. A reclosure has as many closings as openings, a lockout has one closing fewer, and both have at least one. A `no_reclose` has one opening alone. The log goes on for the whole of `reclaim` or `reclose_wait`, and the breaker stays closed after a reclosure, and open after the other two. That allows for chatter, which may last the whole wait: no contact is untrusted, and with no change of a contact, it never holds the other position for `settle`, nor do its contacts agree for longer than both `travel` and `chatter_gap`.
-- **Planned switching.** A `planned_open` is one opening, from closed to open within `travel`. It lists a `GOOD` line that has that breaker's `open_command` on, and differs from that contact's line before it, at most `command_wait` before the change that the episode starts with. The same goes for `planned_close`, the other way round.
+- **Counts.** For each opening or closing that an episode counts, it lists a seen change of each contact, going that way. So a `STATUS` line, a line that repeats the one before it, or one contact's chatter never makes an operation. Chatter, a flicker and an unseen change count none.
+- **Verdicts.** Each of these began with the breaker closed, and the log goes on for the whole of its wait:
+  - `reclosed` has at least one closing, and as many openings. The breaker then stays closed for `reclaim`.
+  - `lockout` has at least one closing, and one more opening than closings. The breaker then stays open for `reclose_wait`.
+  - `no_reclose` has one opening and no closing. The breaker then stays open for `reclose_wait`.
+- **Planned switching.** A `planned_open` is one opening, from closed to open within `travel`. It lists a seen change that turned the breaker's `open_command` on, at most `command_wait` before the episode starts. The same goes for `planned_close`, the other way round.
 
-These are proved of the outages that it returns, if they're asked for:
-- **None is missed.** From a breaker's first a or b line to the log's end, whenever its contacts say open and neither changes within `settle`, it's in an outage. No two of its outages overlap, and one stops short of the log's end only at a moment when the contacts say closed.
-- **Ends.** An outage that isn't planned has an END only if the log goes on for all of `reclaim`, and the breaker stays closed for that time. That allows for chatter, as a verdict does.
-- **Planned outages.** A `planned` outage counts exactly one opening. The breaker was closed until its start, and a `GOOD` line that differs from that contact's line before it has `open_command` on, at most `command_wait` earlier.
+These are proved of the outages, with `--outages`:
+- **None is missed.** From a breaker's first a or b line to the log's end, whenever it's settled open, it's in an outage. No two of its outages overlap, and one stops short of the log's end only at a moment when the contacts say closed.
+- **Ends.** An outage that isn't planned has an END only if the log goes on for all of `reclaim`, and the breaker stays closed for that time.
+- **Planned outages.** A `planned` outage began with the breaker closed, at most `command_wait` after a seen change turned `open_command` on. Its OPENINGS is 1.
 - **Other kinds.** DOUBT is between zero and SECONDS. A `sustained` outage is over LIMIT without its DOUBT. A `momentary` one began with the breaker closed, has ended, and is within LIMIT.
 - **Breakers.** Each has a row, whose position is `open` or `closed` exactly when its lines say so at the log's end.
 
-These are proved of a shift, which is cut from that report:
+With `--from`, a shift's report is cut from the whole report, and these are proved of it:
 - **Lines.** Every line's number is still listed exactly once. Every old line is `before_start`, and the other leftovers are as they were.
-- **Episodes.** Each is one of the whole report's, with the same times, outcome, position and counts, and no lines but its own. None that ends at TIME or later is left out. So the rules above hold, except that a change or a command which they say is listed may be under `before_start`.
+- **Episodes.** Each is one of the whole report's, with the same times, outcome, position and counts, and it gains no lines. The changes and commands behind it may be listed under `before_start`. None that ends at TIME or later is left out.
 - **Outages.** Each is one of the whole report's, unchanged, and only those that ended before TIME are left out. Each breaker's position is as it was.
-- **Nothing is hidden.** A breaker that's settled open from TIME on, or at the log's end, is in exactly one outage, as above. One whose contacts agree when the log ends has an episode that says so.
+- **Open breakers.** With `--outages`, a breaker is in exactly one outage whenever it's settled open, from TIME on or at the log's end. As above, that starts from its first a or b line.
+- **Contacts that agree.** If a breaker's contacts agree when the log ends, it still has an episode that says so.
 - **An early TIME.** If no line is before TIME, the report is unchanged.
 
 The claims are on `condense` in [src/condense.stet](src/condense.stet), and for shifts in [src/shift.stet](src/shift.stet). [src/rules.stet](src/rules.stet) has their terms, and [src/timeline.stet](src/timeline.stet) defines what the lines say at a given time: a contact is as its latest line has it, and before a first line that's `GOOD` it was in the other state.
 
 The proofs stop there, and these are only tested:
-- Reading the table and each line's columns, and printing the report. The claims take the parsers' answers as given.
-- That what happened is reported. The claims rule out a false verdict or too high a count, but they would allow `unknown` in place of any verdict, or an operation that's missed. That includes reporting contacts that agree for too long in the middle of the log.
-- That replaying the log from an earlier line changes no episode. A replayed `GOOD` line can differ from the one before it, if its contact changed twice in that millisecond.
-- That an operation which answers the latest command isn't taken for an automatic one, and that `interrupted` takes a command.
-- That a command which is repeated after a `BAD` line isn't given again. The step that picks out the commands is proved to refuse it, but the claims on `condense` don't say so.
-- That a closing which may have been an automatic attempt isn't called `closed`.
-- Where one episode ends and the next begins, and so the durations. Also that an episode lists no lines but its own, the choice between `moving` and `unknown` or `chatter` and `flicker`, each leftover's reason, and the order of the records.
-- That an outage is real, starts no earlier than it should, and ends as soon as it may. The claims would allow one outage for the whole log, or `unknown` in place of any kind. The amount of DOUBT, the OPENINGS of an outage that isn't planned, and each breaker's totals are only tested too.
-- That a shift leaves out every episode and outage that was over before it, that it prints the others once each and in order, and that only old lines are `before_start`. Also that the report which is cut is the one for the options given.
+- **Reading and printing.** That's reading the options, the table and each line's columns, and printing the report. The proofs pass over a malformed line, so a verdict can be wrong if that line was a change.
+- **That what happened is reported.** The claims would allow `unknown` in place of any verdict, or an operation that's missed. They don't require an episode for a `BAD` contact, or for contacts that agree for too long in the middle of the log.
+- **That a verdict's closings were automatic attempts.** The claims would allow `reclosed` for a breaker that an operator closed hours later, or with a `BAD` line between the trip and the closing.
+- **That a closing which may have been an automatic attempt isn't called `closed`.** It still can be just after a breaker's first lines, or after a `planned_open`. See [REVIEWS.md](REVIEWS.md).
+- **Commands.** That only the latest command counts, and only for the next movement. Also that an operation which answers it is called planned, and that `interrupted` takes a command.
+- **Repeats that look like seen changes.** That a `GOOD` line which repeats a state after a `BAD` one gives no operation and no command. Also that replaying the log from an earlier line changes no episode, even if a contact changed twice in one millisecond.
+- **Where one episode ends and the next begins,** and so the durations. Also that an episode lists no lines but its own, the choice between `moving` and `unknown` or `chatter` and `flicker`, each leftover's reason, and the order of the records.
+- **That an outage is real, and no longer than it should be.** The claims would allow one outage for the whole log, a `planned` one that runs on over a later fault, or `unknown` in place of any kind. The amount of DOUBT, the OPENINGS of an outage that isn't planned, and each breaker's totals are only tested too.
+- **That a shift leaves out all that was over before it,** and prints the rest once each and in order. Also that only old lines are `before_start`, and that the report which is cut is the one for the options given.
 
 The tests have cases at each time limit, generated storms whose outcomes are known, and generated noise with ties and bounces. On the noise, the counts and the outages are compared with plain models, and both reports are read back. A log of a million lines takes under a second and 150 to 300 MB, since the whole log is held in memory.
 
