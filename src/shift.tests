@@ -93,6 +93,22 @@ test "an outage isn't left out until its reclaim time is up" {
   expect north(shift(script, 60_000, at(60_540))).outages == []
 }
 
+test "a verdict that's awaited at the handover is in the next shift's report" {
+  (script, due_ms, verdict) = each(
+    (opens(0), 20_040, Outcome.no_reclose),
+    (opens(0) + closes(500), 60_540, Outcome.reclosed),
+    (opens(0) + closes(500) + opens(600), 20_640, Outcome.lockout),
+  )
+  expect outline(shift(script, due_ms - 1)) == [(verdict, [])]
+  expect outline(shift(script, due_ms)) == []
+}
+
+test "a flicker across the handover keeps a verdict awaited, though its wait has run out" {
+  result = shift(opens(0) + closes(500) + blinks(60_530), 60_550)
+  expect outline(result) == [(:reclosed, []), (:flicker, [6])]
+  expect north(result).count(:momentary) == 1
+}
+
 // The shift starts at one of the noise's lines, or a millisecond to either side.
 fn handover(steps: [Step], pick: u8) -> Int {
   (steps.get(Int(pick) % (steps.size + 1))?.ms else 0) + each(-1, 0, 1)
