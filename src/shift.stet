@@ -173,5 +173,29 @@ pub fn condense_shift(
     }
   }
 
+  // What the shift before left undecided is printed, as the whole log decides it.
+  claim every undecided in condense(table, lines, from, outage_limit).episodes {
+    every episode in condense(table, lines, until, outage_limit).episodes {
+      if undecided.outcome == :unfinished
+          and (undecided.breaker, undecided.start) == (episode.breaker, episode.start) {
+        any kept in result.episodes { is_rest_of(kept, episode) }
+      }
+    }
+  }
+
+  claim if condense(table, lines, from, outage_limit).breakers is some(earlier)
+      and condense(table, lines, until, outage_limit).breakers is some(whole)
+      and result.breakers is some(kept) {
+    every index in 0..table.breakers.size {
+      every undecided in earlier[index].outages {
+        every outage in whole[index].outages {
+          if not undecided.has_ended and undecided.start == outage.start {
+            kept[index].outages.has(outage)
+          }
+        }
+      }
+    }
+  }
+
   cut_to_shift(condense(table, lines, until, outage_limit), lines, from)
 }

@@ -140,6 +140,25 @@ test "a shift has what the whole report has from then on" (seed: u32, pick: u8) 
   expect north(result).outages == north(whole).outages[earlier..]
 }
 
+test "what one shift leaves undecided, the next one prints" (seed: u32, pick: u8) {
+  steps = noise(seed, true)
+  (log, from) = (log_of_steps(steps), handover(steps, pick) + each(0, 20_000, 60_000))
+  until = each(none, at(from + 9_000_000))
+  earlier = condensed(log, at(from), outage_limit: 5m)
+  (whole, result) = (condensed(log, until, outage_limit: 5m), shift_of(log, from, until))
+
+  // Whatever became of its lines is printed, even if they went to several episodes.
+  for line in earlier.episodes.filter(e => e.outcome == :unfinished).flat_map(e => e.lines) {
+    decided = whole.episodes.first_where(e => e.lines.has(line)) else panic("it's no leftover")
+    expect result.episodes.any(kept => Episode { ..kept, lines: decided.lines } == decided)
+  }
+
+  for undecided in north(earlier).outages.filter(o => not o.has_ended) {
+    since = north(whole).outages.filter(o => o.until >= undecided.start)
+    expect since.all(outage => north(result).outages.has(outage))
+  }
+}
+
 test "a handover loses no line, and hides no breaker that's out or in doubt" (seed: u32, pick: u8) {
   steps = noise(seed, true)
   from = each(handover(steps, pick), 9_000_000)
