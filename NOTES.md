@@ -1,10 +1,7 @@
 # Notes
 
 ## Open questions about the spec
-- **With `--from`, is an episode or an outage "earlier" if it began before TIME and is still going on?** It isn't, so it's printed. Leaving it out would lose the episode's later lines (rule 1), or hide a breaker whose contacts agree (rule 2) or that's still open (rule 7). That goes even for a TIME after the log's last line.
-- **Should such an outage count only its time within the shift?** It keeps its real START, SECONDS and KIND, so it's counted in the report of each shift that it touches, and the shifts' SECONDS don't add up to the week's. The alternative is to measure from TIME, but a long outage could then look momentary.
-- **Should such an episode list its old lines?** It doesn't, since the ticket makes every old line `before_start`. So its counts can take in lines that it doesn't list, and it may list none. The alternative is to leave those lines in the episode.
-- **Which shift gets a verdict that's still awaited at the handover?** Neither does, if the episode's last change was before TIME: it's `unfinished` in one report, and too early for the next. The same goes for the END of an outage whose `reclaim` runs over the handover. The alternative is to print them until their wait is over.
+- **Should the next shift print an episode that the shift before called `unknown`, if later lines change that?** It doesn't, unless the episode reaches the shift, since the ticket names only `unfinished`. It matters if the handover falls in a slow flicker during a lockout's wait: the first report says `unknown`, and the next has the flicker and the outage, but no `lockout`.
 
 ## Rules that must always hold
 1. Every line of my log is in exactly one episode or in the leftover list.
@@ -16,6 +13,7 @@
 7. From its first a or b line on, whenever a breaker is settled open, it's in exactly one outage.
 8. An outage that isn't planned has an END only if the breaker then stayed closed for `reclaim`, chatter and flickers aside.
 9. A planned outage never counts an opening that had no command.
+10. What one shift's report leaves undecided, the next shift's report prints.
 
 ## Other rules that a user would notice
 ### Settled by the owner
@@ -33,6 +31,9 @@
 - Times have no zone, and are on one clock that never steps. A log that crosses a daylight-saving change has to be in UTC, and a line in a leap second is malformed.
 - A planned outage goes on, and stays `planned`, if the breaker is closed onto a fault and trips before it settles, or if doubt hides the closing and the trip. Neither is counted as an opening, and the time in doubt shows under DOUBT.
 - A contact that sticks and comes back is a slow flicker up to the longer of `travel` and `chatter_gap`. Beyond that it's doubt, as is a contact that's still away when the log ends, even partway through chatter. Within `reclaim`, that keeps an outage going.
+- With `--from`, an episode or an outage that began before TIME and is still going on is printed, even for a TIME after the log's last line.
+- Such an outage keeps its real START, SECONDS and KIND. So it's counted in each shift that it touches, and the shifts' SECONDS don't add up to the week's.
+- Such an episode doesn't list its old lines. So its counts can take in lines that it doesn't list, and it may list none.
 
 ### Episodes
 - Lines with the same time keep the log's order. A second line with the same time, contact and state is a repeat, even if the contact changed in between, unless it takes the contact back to the state of its last line with that time.

@@ -148,12 +148,13 @@ Quarry     unknown           0          0        0     0.000
 ```
 
 - **Old lines** are those whose time is before TIME, wherever they are in the file. They're all listed as `before_start`, by their numbers in the whole log. Malformed and blank lines have no time, so they're listed as usual. The old lines are still read, to know where each breaker was and what it was doing, so give it the whole log.
-- **What was over before TIME is left out,** like Mill Road's reclosure and its outage. That's an episode whose last change is earlier, unless its breaker never came to rest, and an outage whose END is earlier. The breakers' counts and SECONDS take in only the outages that are printed.
+- **What was over before TIME is left out,** like Mill Road's reclosure and its outage. That's an episode whose last change is earlier, unless its breaker never came to rest, and an outage whose END is earlier, unless either was still undecided. The breakers' counts and SECONDS take in only the outages that are printed.
 - **What was still going on is printed whole,** like Harbor's outage and Quarry's stuck contact. It has a START before TIME, and the same outcome, kind, counts and SECONDS as without `--from`. But an episode lists only the shift's lines, or `-` if it has none.
+- **What the shift before left undecided is printed too,** in the same way. That's each episode that `--until TIME` calls `unfinished`, and each outage to which it gives no END. So a lockout at 13:59:50 gets its verdict in the report from 14:00. A wait that runs out exactly at TIME was decided in the earlier shift.
 
-**An outage that spans a handover counts in both shifts,** so don't add their totals together. And an episode whose last change comes just before the handover can be `unfinished` in one shift's report and left out of the next. Give an earlier TIME to see its verdict.
+**An outage that spans a handover counts in full in both shifts,** so don't add their totals together.
 
-Without `--until`, the log still ends at its latest time, even if TIME is later. The report then has only the outages with no END, and the episodes of breakers that never came to rest.
+Without `--until`, the log still ends at its latest time, even if TIME is later. The report then has only the outages with no END, the episodes of breakers that never came to rest, and those whose wait would still be running at TIME.
 
 ## What's proved, and what's tested
 What's proved holds for every table and every log. It's stated with three terms:
@@ -182,6 +183,7 @@ With `--from`, a shift's report is cut from the whole report, and these are prov
 - **Lines.** Every line's number is still listed exactly once. Every old line is `before_start`, and the other leftovers are as they were.
 - **Episodes.** Each is one of the whole report's, with the same times, outcome, position and counts, and it gains no lines. The changes and commands behind it may be listed under `before_start`. None that ends at TIME or later is left out.
 - **Outages.** Each is one of the whole report's, unchanged, and only those that ended before TIME are left out. Each breaker's position is as it was.
+- **Handovers.** If `--until TIME` calls an episode `unfinished`, the whole report's episode with that breaker and START is printed. The same goes for an outage to which it gives no END.
 - **Open breakers.** With `--outages`, a breaker is in exactly one outage whenever it's settled open, from TIME on or at the log's end. As above, that starts from its first a or b line.
 - **Contacts that agree.** If a breaker's contacts agree when the log ends, it still has an episode that says so.
 - **An early TIME.** If no line is before TIME, the report is unchanged.
@@ -197,7 +199,7 @@ The proofs stop there, and these are only tested:
 - **Repeats that look like seen changes.** That a `GOOD` line which repeats a state after a `BAD` one gives no operation and no command. Also that replaying the log from an earlier line changes no episode, even if a contact changed twice in one millisecond.
 - **Where one episode ends and the next begins,** and so the durations. Also that an episode lists no lines but its own, the choice between `moving` and `unknown` or `chatter` and `flicker`, each leftover's reason, and the order of the records.
 - **That an outage is real, and no longer than it should be.** The claims would allow one outage for the whole log, a `planned` one that runs on over a later fault, or `unknown` in place of any kind. The amount of DOUBT, the OPENINGS of an outage that isn't planned, and each breaker's totals are only tested too.
-- **That a shift leaves out all that was over before it,** and prints the rest once each and in order. Also that only old lines are `before_start`, and that the report which is cut is the one for the options given.
+- **That a shift leaves out all that was decided before it,** and prints the rest once each and in order. Also that later lines don't move the START of what's undecided at a handover, that only old lines are `before_start`, and that the report which is cut is the one for the options given.
 
 The tests have cases at each time limit, generated storms whose outcomes are known, and generated noise with ties and bounces. On the noise, the counts and the outages are compared with plain models, and both reports are read back. A log of a million lines takes under a second and 150 to 300 MB, since the whole log is held in memory.
 

@@ -36,7 +36,7 @@ Limit is FromText {
 
 // Condenses a substation's log of contact changes into one record for each episode.
 // For one shift's report, add --from '2027-01-08 06:00' --until '2027-01-08 14:00'.
-// It includes any episode or outage that was still going on when the shift began.
+// It includes any episode or outage that was still going on or undecided when the shift began.
 data Options {
   table: cli.File,       // the CSV file of breakers, their contacts and their timing limits
   log: cli.FileOrDash?,  // the event log, or else standard input

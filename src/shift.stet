@@ -11,6 +11,39 @@ import ./outages { BreakerOutages, Outage }
 import ./rules { are_apart, by_time, is_in_outage, is_left_in_doubt, latest_time, readings_for }
 import ./timeline { contacts_agree, is_heard_by, is_settled_open }
 
+// What the shift before left undecided. Each is known by its breaker and its start, which later
+// lines don't change.
+data Awaited { episodes: Set<(Text, Moment)>, outages: Set<(Text, Moment)> }
+
+fn Awaited.has_episode(self, episode: Episode) -> Bool {
+  @episodes.has((episode.breaker, episode.start))
+}
+
+fn Awaited.has_outage(self, breaker: Text, outage: Outage) -> Bool {
+  @outages.has((breaker, outage.start))
+}
+
+// `earlier` is the report that ends at the handover. An episode's own times can't stand in for it,
+// since a flicker across the handover keeps a verdict awaited even after its wait has run out.
+fn awaited_after(earlier: Condensed) -> Awaited {
+  claim is_left_by(result, earlier)
+
+  var episodes = Set<(Text, Moment)>(), outages = Set<(Text, Moment)>()
+  for episode in earlier.episodes {
+    if episode.outcome == :unfinished { episodes.add((episode.breaker, episode.start)) }
+  }
+
+  if earlier.breakers is some(rows) {
+    for row in rows {
+      for outage in row.outages {
+        if not outage.has_ended { outages.add((row.name, outage.start)) }
+      }
+    }
+  }
+
+  Awaited { episodes, outages }
+}
+
 // The log's end stops such an episode before its breaker has come to rest.
 fn is_cut_off(episode: Episode, log_end: Moment?) -> Bool {
   episode.end == log_end
@@ -26,6 +59,7 @@ fn later_episodes(
   is_old: [Bool],
   from: Moment,
   log_end: Moment?,
+  awaited: Awaited,
 ) -> List<Episode> {
   claim every n: Int {
     in_episodes(result, n) == if is_marked(is_old, n) { 0 } else { in_episodes(episodes, n) }
@@ -36,7 +70,7 @@ fn later_episodes(
   }
 
   claim every episode in episodes {
-    if episode.end >= from or is_cut_off(episode, log_end) {
+    if episode.end >= from or is_cut_off(episode, log_end) or awaited.has_episode(episode) {
       any kept in result { is_rest_of(kept, episode) }
     }
   }
@@ -48,7 +82,8 @@ fn later_episodes(
     }
 
     lines = episode.lines.filter(line => not is_marked(is_old, line))
-    if lines.is_empty() and episode.end < from and not is_cut_off(episode, log_end) { continue }
+    is_over = lines.is_empty() and episode.end < from and not is_cut_off(episode, log_end)
+    if is_over and not awaited.has_episode(episode) { continue }
     later.push(Episode { ..episode, lines })
   }
 
@@ -84,14 +119,22 @@ fn with_old_lines(leftovers: [Leftover], is_old: [Bool]) -> List<Leftover> {
   listed
 }
 
-fn drop_earlier_outages(breaker: BreakerOutages, from: Moment) -> BreakerOutages {
-  outages = breaker.outages.filter(outage => not outage.has_ended or outage.until >= from)
+fn drop_earlier_outages(breaker: BreakerOutages, from: Moment, awaited: Awaited) -> BreakerOutages {
+  outages = breaker.outages.filter(outage => {
+    not outage.has_ended or outage.until >= from or awaited.has_outage(breaker.name, outage)
+  })
+
   BreakerOutages { ..breaker, outages }
 }
 
-// `whole` is what `condense` made of these lines. What's still going on at `from` is kept as it is,
-// except that an episode gives up its old lines.
-fn cut_to_shift(take whole: Condensed, lines: [List<u8>], from: Moment) -> Condensed {
+// `whole` is what `condense` made of these lines. What's still going on or awaited at `from` is
+// kept as it is, except that an episode gives up its old lines.
+fn cut_to_shift(
+  take whole: Condensed,
+  lines: [List<u8>],
+  from: Moment,
+  awaited: Awaited,
+) -> Condensed {
   proved require lists_each_line_once(whole, lines)
   claim lists_each_line_once(result, lines)
 
@@ -113,18 +156,19 @@ fn cut_to_shift(take whole: Condensed, lines: [List<u8>], from: Moment) -> Conde
 
   claim every episode in (old whole).episodes {
     if episode.end >= from
+        or awaited.has_episode(episode)
         or ((old whole).log_end is some(end) and is_left_in_doubt(episode, end)) {
       any kept in result.episodes { is_rest_of(kept, episode) }
     }
   }
 
-  // The outages that ended earlier are left out, and no others.
+  // The outages that were known to have ended earlier are left out, and no others.
   claim (result.breakers is none) == ((old whole).breakers is none)
   claim if has_old_line(lines, from)
       and result.breakers is some(kept)
       and (old whole).breakers is some(rows) {
     kept.size == rows.size
-      and every index, row in rows { has_later_outages(kept[index], row, from) }
+      and every index, row in rows { has_later_outages(kept[index], row, from, awaited) }
   }
 
   // A start at or before the earliest line changes nothing.
@@ -133,9 +177,9 @@ fn cut_to_shift(take whole: Condensed, lines: [List<u8>], from: Moment) -> Conde
   is_old = lines.map(text => parse_line(text) is some(entry) and entry.time < from)
   if not is_old.has(true) { return whole }
 
-  episodes = later_episodes(whole.episodes, is_old, from, whole.log_end)
+  episodes = later_episodes(whole.episodes, is_old, from, whole.log_end, awaited)
   leftovers = with_old_lines(whole.leftovers, is_old)
-  breakers = whole.breakers.map(rows => rows.map(row => drop_earlier_outages(row, from)))
+  breakers = whole.breakers.map(rows => rows.map(row => drop_earlier_outages(row, from, awaited)))
   Condensed { episodes, leftovers, breakers, log_end: whole.log_end }
 }
 
@@ -197,5 +241,6 @@ pub fn condense_shift(
     }
   }
 
-  cut_to_shift(condense(table, lines, until, outage_limit), lines, from)
+  awaited = awaited_after(condense(table, lines, from, outage_limit))
+  cut_to_shift(condense(table, lines, until, outage_limit), lines, from, awaited)
 }

@@ -25,8 +25,12 @@ test "an episode is left out only if its last change is before the shift" {
   script = opens(0) + closes(500)
   expect outline(shift(script, 0)) == [(:reclosed, [1, 2, 3, 4])]
   expect outline(shift(script, 540)) == [(:reclosed, [4])]
-  expect outline(shift(script, 541)) == []
+  expect outline(shift(script, 541)) == [(:reclosed, [])]
   expect lines_left(shift(script, 541), :before_start) == [1, 2, 3, 4]
+
+  // This one has no verdict to wait for.
+  expect outline(shift(closes(500), 540)) == [(:closed, [2])]
+  expect outline(shift(closes(500), 541)) == []
 }
 
 test "a lockout that the handover falls in keeps its start, its verdict and its counts" {
@@ -70,8 +74,13 @@ fn north(result: Condensed) -> BreakerOutages {
 
 test "an outage is left out only if it ended before the shift" {
   script = opens(0) + closes(500)
-  expect north(shift(script, 540)).count(:momentary) == 1
-  expect north(shift(script, 541)) == BreakerOutages { name: "North", position: :closed }
+  expect north(shift(script, each(540, 541, 60_539))).count(:momentary) == 1
+  expect north(shift(script, 60_540)) == BreakerOutages { name: "North", position: :closed }
+
+  // A planned one has no reclaim time to wait for.
+  work = "0 OPEN ON; {script}"
+  expect north(shift(work, 540)).count(:planned) == 1
+  expect north(shift(work, 541)).outages == []
 }
 
 test "an outage that the shift inherits keeps its start, its kind and its length" {
@@ -90,7 +99,8 @@ test "a breaker that's still out is reported, though the shift has no line at al
 test "an outage isn't left out until its reclaim time is up" {
   script = opens(0) + closes(500)
   expect north(shift(script, 60_000, at(60_539))).count(:unknown) == 1
-  expect north(shift(script, 60_000, at(60_540))).outages == []
+  expect north(shift(script, 60_000, at(60_540))).count(:momentary) == 1
+  expect north(shift(script, 60_540, at(60_540))).outages == []
 }
 
 test "a verdict that's awaited at the handover is in the next shift's report" {
@@ -114,16 +124,22 @@ fn handover(steps: [Step], pick: u8) -> Int {
   (steps.get(Int(pick) % (steps.size + 1))?.ms else 0) + each(-1, 0, 1)
 }
 
-test "a shift has what the whole report has from then on" (seed: u32, pick: u8) {
+test "a shift has what the whole report has from then on, and what's awaited" (
+  seed: u32,
+  pick: u8,
+) {
   var steps = noise(seed, true), rng = random.new(seed)
   rng.shuffle(edit steps[..steps.size / 2])
   (log, from) = (log_of_steps(steps), handover(steps, pick))
   until = at(from + each(0, 30_000, 9_000_000))
   (whole, result) = (condensed(log, until, outage_limit: 5m), shift_of(log, from, until))
+  earlier = condensed(log, at(from), outage_limit: 5m)
 
-  expect result.episodes == whole.episodes
-    .filter(e => e.end >= at(from))
-    .map(e => Episode { ..e, lines: e.lines.filter(line => steps[line - 1].ms >= from) })
+  unfinished = earlier.episodes.filter(e => e.outcome == :unfinished).flat_map(e => e.lines)
+  expect result.episodes
+    == whole.episodes
+      .filter(e => e.end >= at(from) or e.lines.any(line => unfinished.has(line)))
+      .map(e => Episode { ..e, lines: e.lines.filter(line => steps[line - 1].ms >= from) })
 
   var leftovers = List<Leftover>()
   for index, step in steps {
@@ -136,8 +152,8 @@ test "a shift has what the whole report has from then on" (seed: u32, pick: u8) 
 
   expect result.leftovers == leftovers
 
-  earlier = north(whole).outages.count(o => o.has_ended and o.until < at(from))
-  expect north(result).outages == north(whole).outages[earlier..]
+  over = north(earlier).outages.count(o => o.has_ended and o.until < at(from))
+  expect north(result).outages == north(whole).outages[over..]
 }
 
 test "what one shift leaves undecided, the next one prints" (seed: u32, pick: u8) {
