@@ -42,6 +42,25 @@ test "two contacts that flutter together are a flicker" {
   expect described("0 A OFF; 1 B ON; 4 B OFF; 5 A ON") == "flicker closed"
 }
 
+test "two contacts that blink in turn are a flicker" {
+  expect described("0 A OFF; 2 A ON; 6 B ON; 8 B OFF; 14 A OFF; 16 A ON") == "flicker closed"
+  expect described("0 A OFF; 15 A ON; 20 B ON; 35 B OFF; 40 A OFF; 55 A ON") == "flicker closed"
+}
+
+test "a contact may be away along with the other only for less than the time to settle" {
+  expect described("0 A OFF; 3 B ON; 5 B OFF; 9 A ON; 16 B ON; 18 B OFF") == "flicker closed"
+  expect described("0 A OFF; 3 B ON; 5 B OFF; 10 A ON; 16 B ON; 18 B OFF") == "unclear closed"
+
+  // The other may have left first, or come back last.
+  expect described("0 B ON; 3 A OFF; 5 B OFF; 13 A ON") == "unclear closed"
+  expect described("0 A OFF; 8 B ON; 10 A ON; 12 B OFF") == "unclear closed"
+}
+
+test "the log's order says whether two contacts were away together in one millisecond" {
+  expect described("0 A OFF; 15 A ON; 15 B ON; 17 B OFF") == "flicker closed"
+  expect described("0 A OFF; 15 B ON; 15 A ON; 17 B OFF") == "unclear closed"
+}
+
 test "a contact that holds while the other flutters is not passed off as a flicker" {
   expect described("0 A OFF; 1 B ON; 5 A ON; 9 A OFF; 13 A ON; 17 B OFF") == "unclear closed"
 }
