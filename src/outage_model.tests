@@ -26,12 +26,22 @@ fn has_pause_over(changes: [Step], ms: Int) -> Bool {
   List.filled_by(changes.size - 1, i => changes[i + 1].ms - changes[i].ms).any(pause => pause > ms)
 }
 
+// Where in the changes the contact left and came back, for each time that it was away.
+fn absences(changes: [Step], contact: Str) -> List<(Int, Int)> {
+  own = List.filled_by(changes.size, i => i).filter(i => changes[i].contact == contact)
+  List.filled_by(own.size / 2, n => (own[2 * n], own[2 * n + 1]))
+}
+
 // Says whether good changes that came back to where they began are chatter or a flicker.
 fn only_flutters(changes: [Step]) -> Bool {
-  (of_a, of_b) = (changes.filter(s => s.contact == "A"), changes.filter(s => s.contact == "B"))
-  one_held =
-    of_a.size > 0 and of_b.size > 0 and (has_pause_over(of_a, 9) or has_pause_over(of_b, 9))
-  not one_held and not has_pause_over(changes, 1000)
+  for (one, other) in [("A", "B"), ("B", "A")] {
+    for (left, back) in absences(changes, one) {
+      with_other = absences(changes, other).any(((from, to)) => from < back and left < to)
+      if changes[back].ms - changes[left].ms >= 10 and with_other { return false }
+    }
+  }
+
+  not has_pause_over(changes, 1000)
 }
 
 fn moves_in(steps: [Step], log_end: Moment) -> List<Move> {

@@ -437,3 +437,51 @@ test "chatter is told by the table's own limits" (seed: u32, gap: GapMs, least: 
     }
   }
 }
+
+// Each contact blinks up to four times, in any rhythm, for less than `settle_ms` each time. It's
+// all over within 12 times that.
+fn blinks_at_rest(edit rng: random.Rng, start: Int, is_open: Bool, settle_ms: Int) -> List<Step> {
+  var blinks = List<Step>()
+  for (contact, rests_on) in [("A", not is_open), ("B", is_open)] {
+    var ms = start
+    for _ in 0..rng.below(5) {
+      ms += rng.below(2 * settle_ms)
+      blinks.push(Step { ms, contact, is_on: not rests_on, mark: "GOOD" })
+      ms += rng.below(settle_ms)
+      blinks.push(Step { ms, contact, is_on: rests_on, mark: "GOOD" })
+    }
+  }
+
+  blinks
+}
+
+test "blinks on a breaker that's at rest change no verdict and no outage" (seed: u32) {
+  // In the second table, a position takes longer to settle than a flicker may otherwise pause.
+  (table, settle_ms) = each(
+    (table_text, 10),
+    (table_text.replace("10ms,100ms,20s,1m,2s,1s", "60ms,40ms,20s,1m,2s,20ms"), 60),
+  )
+  steps = [("A", true), ("B", false)].map(((contact, is_on)) => {
+    Step { ms: -1000, contact, is_on, mark: "STATUS" }
+  }) + noise(seed, true)
+
+  (news, end_ms) = (news_in(steps), steps[steps.size - 1].ms + 90_000)
+
+  var rng = random.new(seed), blinks = List<Step>()
+  for index, step in news {
+    position = position_at(steps, at(step.ms)) else continue
+    room = (news.get(index + 1)?.ms else end_ms) - step.ms - 14 * settle_ms
+    if room <= 0 { continue }
+    start = step.ms + settle_ms + rng.below(room)
+    blinks.append(blinks_at_rest(edit rng, start, position == :open, settle_ms))
+  }
+
+  [quiet, shaken] = [steps, steps + blinks].map(lines => {
+    result = condensed(log_of_steps(lines), at(end_ms), table, 5m)
+    verdicts =
+      result.episodes.filter(e => e.openings + e.closings > 0 or e.outcome == :unseen_change)
+    (verdicts, result.breakers)
+  }) else panic("there are two logs")
+
+  expect shaken == quiet
+}
