@@ -14,6 +14,7 @@
 8. An outage that isn't planned has an END only if the breaker then stayed closed for `reclaim`, chatter and flickers aside.
 9. A planned outage never counts an opening that had no command.
 10. What one shift's report leaves undecided, the next shift's report prints.
+11. Blinks that are each shorter than `settle`, on a breaker that's otherwise at rest, change no verdict and no outage.
 
 ## Other rules that a user would notice
 ### Settled by the owner
@@ -45,7 +46,8 @@
 - An operation that takes longer than `travel` is counted, and its sequence goes on, but the outcome is `unknown`. The same goes for a sequence that has doubt before its verdict: a bad line, a status line with news, or contacts that neither operate nor just flicker.
 - After doubt that leaves the breaker open, a closing with no command within `reclose_wait` joins that `unknown` episode, even if no trip was seen. If doubt in a sequence leaves it closed, an opening joins within `reclaim` of when the doubt began.
 - Chatter and flickers get records of their own, which may overlap a reclosing sequence and don't extend it. A flicker that outlasts `travel` and isn't part of chatter is `unknown`.
-- If one contact holds a change while the other flutters too fast to settle, the episode is `unknown` and not chatter, since the breaker may have operated.
+- Blinks on both contacts are chatter or a flicker, as on one. But if one stays away for `settle` or longer, and the other is also away at some point in that time, it's doubt, since the breaker may have operated. Within one millisecond, the log's order says whether both were away.
+- A blink that's shorter than `settle` isn't a contact that sticks, even in a table whose `travel` and `chatter_gap` are shorter still. But one that comes less than `settle` before or after a movement is part of that movement.
 - Only the latest command before a movement counts, and only for that movement. A command's contact has to be off, in a line that isn't `BAD`, before it can give another. Its line is in the episode, which still starts when the breaker moves.
 - A fault just after a planned closing starts a new episode.
 - Episodes are printed in order of their start, and those that start together in the table's order.

@@ -64,9 +64,9 @@ It's a CSV file with a row for each breaker, like [examples/breakers.csv](exampl
 | `interrupted` | An operator switched it before one of those was decided. |
 | `planned_open`, `planned_close` | It answered an operator's command. |
 | `closed` | It closed with no command, and not as an automatic attempt. |
-| `chatter`, `flicker` | A contact changed and came back, with no operation. A flicker has too few changes close together to be chatter. |
+| `chatter`, `flicker` | One contact or both changed and came back, with no operation. A flicker has too few changes close together to be chatter. |
 | `unseen_change` | It was found in the other position, after a status line or a bad one. |
-| `unknown` | Its contacts agreed for longer than `travel`, or couldn't be trusted. |
+| `unknown` | Its contacts agreed for longer than `travel`, or couldn't be trusted. Or one stayed away for `settle` or longer, and the other blinked in that time. |
 | `unfinished` | The log ends too soon to tell. |
 
 An episode lasts from its first change to its last, or to the log's end if the breaker never came to rest. POSITION is where it was then: `open`, `closed`, `moving` if its contacts agree and the travel time isn't up, or else `unknown`.
@@ -160,7 +160,7 @@ Without `--until`, the log still ends at its latest time, even if TIME is later.
 What's proved holds for every table and every log. It's stated with three terms:
 - A *seen change* is a `GOOD` line that differs from that contact's line before it, if it has one.
 - A breaker is *settled open* when its contacts say open, and neither changes within `settle`.
-- A breaker *stays* closed, or open, if it does no more than chatter, which may last the whole wait. No contact is `BAD`, and it never settles in the other position. If its contacts agree, one of them changes within `travel` or `chatter_gap`, whichever is longer.
+- A breaker *stays* closed, or open, if it does no more than chatter, which may last the whole wait. No contact is `BAD`, and it never settles in the other position. If its contacts agree, one of them changes within `travel` or `chatter_gap`, or in less than `settle`, whichever is longest.
 
 These are proved of the episodes and leftovers, without `--from`:
 - **Lines.** Every line's number is in exactly one episode or among the leftovers.
@@ -193,6 +193,7 @@ The claims are on `condense` in [src/condense.stet](src/condense.stet), and for 
 The proofs stop there, and these are only tested:
 - **Reading and printing.** That's reading the options, the table and each line's columns, and printing the report. The proofs pass over a malformed line, so a verdict can be wrong if that line was a change.
 - **That what happened is reported.** The claims would allow `unknown` in place of any verdict, or an operation that's missed. They don't require an episode for a `BAD` contact, or for contacts that agree for too long in the middle of the log.
+- **That blinks change no verdict and no outage,** if each is shorter than `settle` and the breaker is otherwise at rest.
 - **That a verdict's closings were automatic attempts.** The claims would allow `reclosed` for a breaker that an operator closed hours later, or with a `BAD` line between the trip and the closing.
 - **That a closing which may have been an automatic attempt isn't called `closed`.** It still can be just after a breaker's first lines, or after a `planned_open`. See [REVIEWS.md](REVIEWS.md).
 - **Commands.** That only the latest command counts, and only for the next movement. Also that an operation which answers it is called planned, and that `interrupted` takes a command.

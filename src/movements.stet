@@ -6,7 +6,7 @@ import ./readings { Level, Reading, in_readings }
 import ./timeline {
   are_changes_of, changes_within, contacts_agree, is_heard_by, is_news_in, is_position_at,
   is_settled_open, level_by_has_line, last_level, level_at, level_at_first, level_by_end,
-  level_by_prefix, stays, stays_at, unmentioned, was_until,
+  level_by_prefix, longest_flicker_pause, stays, stays_at, unmentioned, was_until,
 }
 
 pub type Position = open | closed | moving | unknown
@@ -72,16 +72,27 @@ fn longest_pause(changes: [Reading]) -> Duration {
   longest
 }
 
+// Says whether one contact stays away for the time to settle, and the other is also away at some
+// point in that time. The changes are all good, so each contact's take it away and back in turn.
+fn may_hide_operation(changes: [Reading], settle: Duration) -> Bool {
+  var away_since = Map<Role, Moment>()
+  for at, change in changes {
+    if away_since.swap_remove(change.role) is some(left) {
+      was_alone = away_since.is_empty() and changes[at - 1].role == change.role
+      if not was_alone and change.time - left >= settle { return true }
+    } else {
+      away_since[change.role] = change.time
+    }
+  }
+
+  false
+}
+
 // Says whether a span that came back to where it began can be put down to its contacts alone.
 fn Span.is_flicker(self, limits: Limits) -> Bool {
-  if longest_pause(@changes) > max(limits.travel, limits.chatter_gap) { return false }
-
-  // If both changed and one of them held, the other's chatter may be hiding a real operation.
-  of_a = @changes.filter(change => change.role == :a)
-  of_b = @changes.filter(change => change.role == :b)
-  of_a.is_empty()
-    or of_b.is_empty()
-    or max(longest_pause(of_a), longest_pause(of_b)) < limits.settle
+  pause = longest_pause(@changes)
+  has_stuck = pause > max(limits.travel, limits.chatter_gap) and pause >= limits.settle
+  not has_stuck and not may_hide_operation(@changes, limits.settle)
 }
 
 fn Span.is_first_status(self) -> Bool {

@@ -88,14 +88,18 @@ pub spec fn is_heard_by(log: [Reading], time: Moment) -> Bool {
   level_by(log, :a, time) is not none or level_by(log, :b, time) is not none
 }
 
+// The longest of a movement, a pause in chatter, and a blink that's too short to settle.
+pub spec fn longest_flicker_pause(limits: Limits) -> Duration {
+  max(max(limits.travel, limits.chatter_gap), limits.settle - 1us)
+}
+
 // The breaker is in that position, give or take chatter: both contacts are trusted, it doesn't
-// settle in the other position, and they don't agree for longer than a movement or a pause in
-// chatter.
+// settle in the other position, and they don't agree for longer than a flicker may pause.
 pub spec fn stays_at(log: [Reading], position: Position, time: Moment, limits: Limits) -> Bool {
   match (level_at(log, :a, time), level_at(log, :b, time)) {
     (:on, :off) => position == :closed or changes_within(log, time, limits.settle - 1us)
     (:off, :on) => position == :open or changes_within(log, time, limits.settle - 1us)
-    (:on, :on) | (:off, :off) => changes_within(log, time, max(limits.travel, limits.chatter_gap))
+    (:on, :on) | (:off, :off) => changes_within(log, time, longest_flicker_pause(limits))
     else => false
   }
 }

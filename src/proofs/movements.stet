@@ -87,7 +87,7 @@ proof fn next_change_is_news(
 
 spec fn is_brief(changes: [Reading], limits: Limits) -> Bool {
   (every change in changes { change.quality == :good }) and every i in 1..changes.size {
-    changes[i].time - changes[i - 1].time <= max(limits.travel, limits.chatter_gap)
+    changes[i].time - changes[i - 1].time <= longest_flicker_pause(limits)
   }
 }
 
@@ -115,7 +115,7 @@ proof fn flicker_stays(
   next_change_is_news(changes, log, count, time, limits.settle - 1us)
 
   // Otherwise it comes within the longest pause that a flicker may have.
-  next_change_is_news(changes, log, count, time, max(limits.travel, limits.chatter_gap))
+  next_change_is_news(changes, log, count, time, longest_flicker_pause(limits))
 }
 
 // What a movement's kind says about the position that it left.
