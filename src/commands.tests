@@ -29,6 +29,18 @@ test "a command that's repeated after an outage doesn't hide a lockout" {
   expect outcomes("0 OPEN ON; 5000 OPEN ON BAD; 9000 OPEN ON; {lockout}") == [:lockout]
 }
 
+test "a line that repeats a bad one gives no command" {
+  earlier = each("", "0 OPEN OFF STATUS;", "0 OPEN OFF BAD;")
+  between = each("", "6000 OPEN OFF BAD;")
+  lockout = opens(9100) + closes(9600) + opens(9700)
+  expect outcomes("{earlier} 5000 OPEN ON BAD; {between} 9000 OPEN ON; {lockout}") == [:lockout]
+}
+
+test "a contact that a bad line showed on can give a command once it's seen off" {
+  off = "6000 OPEN OFF {each("GOOD", "STATUS")}"
+  expect outcomes("5000 OPEN ON BAD; {off}; 9000 OPEN ON; {opens(9100)}") == [:planned_open]
+}
+
 test "a contact that was off before an outage can give a command after it" {
   expect outcomes("0 OPEN OFF; 5000 OPEN OFF BAD; 9000 OPEN ON; {opens(9100)}") == [:planned_open]
 }

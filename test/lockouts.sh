@@ -16,3 +16,4 @@ expect_report handover 3 --from '2027-01-08 14:00' --until '2027-01-08 22:00' --
 expect_report handover_limits 4 --from '2027-01-08 14:00' --until '2027-01-08 22:00' --outages 5m
 expect_report blinks 3 --until '2027-01-08 14:00' --outages 5m
 expect_report blink_limits 3 --until '2027-01-08 14:00'
+expect_report repeated_command 4 --until '2027-01-08 14:00' --outages 5m
