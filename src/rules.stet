@@ -7,7 +7,8 @@ import ./movements { Position }
 import ./outages { BreakerOutages, Outage }
 import ./readings { Reading }
 import ./timeline {
-  is_heard_by, is_news_at, is_position_at, is_settled_open, stays, stays_at, was_until,
+  gives_command, is_heard_by, is_news_at, is_position_at, is_settled_open, stays, stays_at,
+  was_until,
 }
 
 // What the first `count` lines say about the breaker at this index of the table.
@@ -102,8 +103,9 @@ pub spec fn answers_command(
   limits: Limits,
 ) -> Bool {
   episode.end - episode.start <= limits.travel and any at, reading in log {
-    (reading.role, reading.is_on, reading.quality) == (command, true, :good)
+    reading.role == command
       and is_news_at(log, at)
+      and gives_command(log, reading)
       and 0s <= episode.start - reading.time <= limits.command_wait
       and episode.lines.has(reading.line)
   }
@@ -160,8 +162,9 @@ pub spec fn is_left_in_doubt(episode: Episode, log_end: Moment) -> Bool {
 // The breaker left the closed position at that time, just after a command to open.
 pub spec fn opens_on_command(log: [Reading], time: Moment, limits: Limits) -> Bool {
   was_until(log, :closed, time) and any at, reading in log {
-    (reading.role, reading.is_on, reading.quality) == (:open_command, true, :good)
+    reading.role == :open_command
       and is_news_at(log, at)
+      and gives_command(log, reading)
       and 0s <= time - reading.time <= limits.command_wait
   }
 }

@@ -237,6 +237,22 @@ test "an outage of a command's contact changes no episode" (seed: u32, is_marked
   expect condense_steps(steps + outages).episodes == condense_steps(steps).episodes
 }
 
+test "a line that only repeats a command's state makes no switching planned" (seed: u32) {
+  // Many lines are bad, and at each line of A or B, both command contacts repeat their last state.
+  var rng = random.new(seed), steps = List<Step>(), repeats = List<Step>()
+  for step in noise(seed, false) {
+    is_command = step.contact is "OPEN" | "CLOSE"
+    steps.push(if is_command and rng.below(2) == 0 { Step { ..step, mark: "BAD" } } else { step })
+    if is_command { continue }
+    for contact in ["OPEN", "CLOSE"] {
+      last = steps.last_where(s => s.contact == contact) else continue
+      if last.is_on { repeats.push(Step { ..last, ms: step.ms, mark: "GOOD" }) }
+    }
+  }
+
+  expect condense_steps(steps + repeats).episodes == condense_steps(steps).episodes
+}
+
 test "status lines alone make no operation" (seed: u32) {
   steps = noise(seed, true).map(step => Step { ..step, mark: "STATUS" })
   expect condense_steps(steps).episodes.all(e => e.openings + e.closings == 0)

@@ -125,6 +125,21 @@ pub spec fn is_news_in(log: [Reading], reading: Reading) -> Bool {
   any at in 0..log.size { log[at] == reading and is_news_at(log, at) }
 }
 
+// A line of any quality has shown the contact on, and no line that isn't bad has shown it off
+// since.
+pub spec fn may_be_on(log: [Reading], role: Role) -> Bool {
+  last = log.last() else return false
+  if last.role == role and (last.is_on or last.quality != :bad) { return last.is_on }
+  may_be_on(log[..log.size - 1], role)
+}
+
+// The reading is a good line of the log that turns its contact on, and doesn't just repeat that.
+pub spec fn gives_command(log: [Reading], reading: Reading) -> Bool {
+  reading.is_on and reading.quality == :good and any at in 0..log.size {
+    log[at] == reading and not may_be_on(log[..at], reading.role)
+  }
+}
+
 // `changes` are the log's lines for the a and b contacts, less only those that say nothing new.
 pub spec fn are_changes_of(changes: [Reading], log: [Reading]) -> Bool {
   in_time_order(changes)
