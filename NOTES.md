@@ -15,6 +15,7 @@
 9. A planned outage never counts an opening that had no command.
 10. What one shift's report leaves undecided, the next shift's report prints.
 11. Blinks that are each shorter than `settle`, on a breaker that's otherwise at rest, change no verdict and no outage.
+12. A line that only repeats a command's state never makes switching planned.
 
 ## Other rules that a user would notice
 ### Settled by the owner
@@ -48,7 +49,8 @@
 - Chatter and flickers get records of their own, which may overlap a reclosing sequence and don't extend it. A flicker that outlasts `travel` and isn't part of chatter is `unknown`.
 - Blinks on both contacts are chatter or a flicker, as on one. But if one stays away for `settle` or longer, and the other is also away at some point in that time, it's doubt, since the breaker may have operated. Within one millisecond, the log's order says whether both were away.
 - A blink that's shorter than `settle` isn't a contact that sticks, even in a table whose `travel` and `chatter_gap` are shorter still. But one that comes less than `settle` before or after a movement is part of that movement.
-- Only the latest command before a movement counts, and only for that movement. A command's contact has to be off, in a line that isn't `BAD`, before it can give another. Its line is in the episode, which still starts when the breaker moves.
+- Only the latest command before a movement counts, and only for that movement. Its line is in the episode, which still starts when the breaker moves.
+- Once any line shows a command's contact on, even a `BAD` one, it gives no command until a line that isn't `BAD` has shown it off. A `BAD` line that shows it off changes nothing. A `BAD` line that follows another is listed as a `repeat`, but counts for this all the same.
 - A fault just after a planned closing starts a new episode.
 - Episodes are printed in order of their start, and those that start together in the table's order.
 

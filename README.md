@@ -62,7 +62,7 @@ It's a CSV file with a row for each breaker, like [examples/breakers.csv](exampl
 | `lockout` | It tried to close, opened again, and stayed open for `reclose_wait`. |
 | `no_reclose` | It opened with no command, and made no attempt within `reclose_wait`. |
 | `interrupted` | An operator switched it before one of those was decided. |
-| `planned_open`, `planned_close` | It answered an operator's command. |
+| `planned_open`, `planned_close` | It answered an operator's command. That's a `GOOD` line that turns the command's contact on, and not one that repeats a `BAD` line. |
 | `closed` | It closed with no command, and not as an automatic attempt. |
 | `chatter`, `flicker` | One contact or both changed and came back, with no operation. A flicker has too few changes close together to be chatter. |
 | `unseen_change` | It was found in the other position, after a status line or a bad one. |
@@ -157,8 +157,9 @@ Quarry     unknown           0          0        0     0.000
 Without `--until`, the log still ends at its latest time, even if TIME is later. The report then has only the outages with no END, the episodes of breakers that never came to rest, and those whose wait would still be running at TIME.
 
 ## What's proved, and what's tested
-What's proved holds for every table and every log. It's stated with three terms:
+What's proved holds for every table and every log. It's stated with four terms:
 - A *seen change* is a `GOOD` line that differs from that contact's line before it, if it has one.
+- A *command* is a seen change that turns a command's contact on. If an earlier line showed that contact on, even a `BAD` one, a line that isn't `BAD` has shown it off since.
 - A breaker is *settled open* when its contacts say open, and neither changes within `settle`.
 - A breaker *stays* closed, or open, if it does no more than chatter, which may last the whole wait. No contact is `BAD`, and it never settles in the other position. If its contacts agree, one of them changes within `travel` or `chatter_gap`, or in less than `settle`, whichever is longest.
 
@@ -170,12 +171,12 @@ These are proved of the episodes and leftovers, without `--from`:
   - `reclosed` has at least one closing, and as many openings. The breaker then stays closed for `reclaim`.
   - `lockout` has at least one closing, and one more opening than closings. The breaker then stays open for `reclose_wait`.
   - `no_reclose` has one opening and no closing. The breaker then stays open for `reclose_wait`.
-- **Planned switching.** A `planned_open` is one opening, from closed to open within `travel`. It lists a seen change that turned the breaker's `open_command` on, at most `command_wait` before the episode starts. The same goes for `planned_close`, the other way round.
+- **Planned switching.** A `planned_open` is one opening, from closed to open within `travel`. It lists a command on the breaker's `open_command`, given at most `command_wait` before the episode starts. The same goes for `planned_close`, the other way round.
 
 These are proved of the outages, with `--outages`:
 - **None is missed.** From a breaker's first a or b line to the log's end, whenever it's settled open, it's in an outage. No two of its outages overlap, and one stops short of the log's end only at a moment when the contacts say closed.
 - **Ends.** An outage that isn't planned has an END only if the log goes on for all of `reclaim`, and the breaker stays closed for that time.
-- **Planned outages.** A `planned` outage began with the breaker closed, at most `command_wait` after a seen change turned `open_command` on. Its OPENINGS is 1.
+- **Planned outages.** A `planned` outage began with the breaker closed, at most `command_wait` after a command on `open_command`. Its OPENINGS is 1.
 - **Other kinds.** DOUBT is between zero and SECONDS. A `sustained` outage is over LIMIT without its DOUBT. A `momentary` one began with the breaker closed, has ended, and is within LIMIT.
 - **Breakers.** Each has a row, whose position is `open` or `closed` exactly when its lines say so at the log's end.
 
@@ -197,7 +198,7 @@ The proofs stop there, and these are only tested:
 - **That a verdict's closings were automatic attempts.** The claims would allow `reclosed` for a breaker that an operator closed hours later, or with a `BAD` line between the trip and the closing.
 - **That a closing which may have been an automatic attempt isn't called `closed`.** It still can be just after a breaker's first lines, or after a `planned_open`. See [REVIEWS.md](REVIEWS.md).
 - **Commands.** That only the latest command counts, and only for the next movement. Also that an operation which answers it is called planned, and that `interrupted` takes a command.
-- **Repeats that look like seen changes.** That a `GOOD` line which repeats a state after a `BAD` one gives no operation and no command. Also that replaying the log from an earlier line changes no episode, even if a contact changed twice in one millisecond.
+- **Repeats that look like seen changes.** That a `GOOD` line which repeats a state after a `BAD` one gives no operation. Also that replaying the log from an earlier line changes no episode, even if a contact changed twice in one millisecond.
 - **Where one episode ends and the next begins,** and so the durations. Also that an episode lists no lines but its own, the choice between `moving` and `unknown` or `chatter` and `flicker`, each leftover's reason, and the order of the records.
 - **That an outage is real, and no longer than it should be.** The claims would allow one outage for the whole log, a `planned` one that runs on over a later fault, or `unknown` in place of any kind. The amount of DOUBT, the OPENINGS of an outage that isn't planned, and each breaker's totals are only tested too.
 - **That a shift leaves out all that was decided before it,** and prints the rest once each and in order. Also that later lines don't move the START of what's undecided at a handover, that only old lines are `before_start`, and that the report which is cut is the one for the options given.

@@ -3,6 +3,7 @@ import ./breakers { Limits, Role }
 import ./leftovers { Leftover, in_leftovers }
 import ./movements { Kind, Movement, in_movements }
 import ./readings { Reading, in_readings }
+import ./timeline { gives_command, may_be_on }
 
 table asks_for(role: Role, kind: Kind) -> Bool {
   :open_command  | :opening => true
@@ -19,90 +20,90 @@ fn answers(movement: Movement, command: Reading, limits: Limits) -> Bool {
     and 0s <= movement.start() - command.time <= limits.command_wait
 }
 
-// Whether the last of these lines that can be trusted has the contact on.
-spec fn is_left_on(readings: [Reading], role: Role) -> Bool {
-  last = readings.last() else return false
-  if last.role == role and last.quality != :bad { return last.is_on }
-  is_left_on(readings[..readings.size - 1], role)
-}
+// The lines that turn a command's contact on. A bad line can show the contact on but never off, so
+// that no repeat after a reconnection is among them.
+fn turning_on(log: [Reading]) -> Set<Reading> {
+  claim every reading in result { gives_command(log, reading) }
 
-// The command is one of the readings, and its contact wasn't on already.
-spec fn is_fresh(command: Reading, readings: [Reading]) -> Bool {
-  any at, reading in readings {
-    reading == command and not is_left_on(readings[..at], reading.role)
-  }
-}
-
-// Returns the readings that give a command.
-fn given_commands(readings: [Reading], edit leftovers: List<Leftover>) -> List<Reading> {
-  claim every n: Int {
-    in_readings(result, n) + in_leftovers(leftovers, n)
-      == in_readings(readings, n) + in_leftovers(old leftovers, n)
-  }
-
-  claim every command in result {
-    command.is_on and command.quality == :good and is_fresh(command, readings)
-  }
-
-  // A bad line leaves `held_on` as it is, so that the repeat after a reconnection gives no command.
-  var commands = List<Reading>(), held_on = Map<Role, Bool>()
-  for at, reading in readings {
-    invariant every role: Role {
-      (held_on.get(role) == true) == is_left_on(readings[..at], role)
+  var found = Set<Reading>(), held_on = Map<Role, Bool>()
+  for at, reading in log {
+    invariant every role in [Role.open_command, :close_command] {
+      (held_on.get(role) == true) == may_be_on(log[..at], role)
     }
 
-    if is_command(reading) and held_on.get(reading.role) != true {
+    if reading.role is :a | :b { continue }
+    if is_command(reading) and held_on.get(reading.role) != true { found.add(reading) }
+    if reading.is_on or reading.quality != :bad { held_on[reading.role] = reading.is_on }
+  }
+
+  found
+}
+
+// Returns those of the command contacts' `news` that give a command. `log` is all of the breaker's
+// readings, since a bad line after another isn't news even if it shows the contact on.
+pub fn given_commands(
+  news: [Reading],
+  log: [Reading],
+  edit leftovers: List<Leftover>,
+) -> List<Reading> {
+  claim every n: Int {
+    in_readings(result, n) + in_leftovers(leftovers, n)
+      == in_readings(news, n) + in_leftovers(old leftovers, n)
+  }
+
+  claim every command in result { news.has(command) and gives_command(log, command) }
+
+  fresh = turning_on(log)
+  var commands = List<Reading>()
+  for reading in news {
+    if fresh.has(reading) {
       commands.push(reading)
     } else {
       leftovers.push(Leftover { line: reading.line, reason: :idle_command })
     }
-
-    if reading.quality != :bad { held_on[reading.role] = reading.is_on }
   }
 
   commands
 }
 
 pub spec fn was_ordered(movement: Movement, command: Reading, limits: Limits) -> Bool {
-  command.quality == :good
-    and command.is_on
-    and (movement.kind, command.role) is (:opening, :open_command) | (:closing, :close_command)
+  (movement.kind, command.role) is (:opening, :open_command) | (:closing, :close_command)
     and command.time <= movement.start()
     and movement.start() - command.time <= limits.command_wait
 }
 
 // Gives each movement the latest command since the one before it began, if it answers that command.
 // So a command is used up by the next movement, and can't explain an automatic one after that.
-// `readings` are those of the command contacts. Both lists are in time order.
+// Both lists are in time order.
 pub fn match_commands(
   edit moves: List<Movement>,
-  readings: [Reading],
+  commands: [Reading],
   limits: Limits,
   edit leftovers: List<Leftover>,
 ) {
   claim every n: Int {
     in_movements(moves, n) + in_leftovers(leftovers, n)
-      == in_movements(old moves, n) + in_readings(readings, n) + in_leftovers(old leftovers, n)
+      == in_movements(old moves, n) + in_readings(commands, n) + in_leftovers(old leftovers, n)
   }
 
   // Nothing else about a movement changes.
   claim moves.size == (old moves).size
   claim every i, movement in moves { movement.is_same_motion((old moves)[i]) }
 
-  // A movement only gains a command that was really given, for that direction, just before it.
+  // A movement only gains one of these commands, which was for that direction, just before it.
   claim every i, movement in moves {
     if movement.command is some(command) and (old moves)[i].command is none {
-      was_ordered(movement, command, limits) and is_fresh(command, readings)
+      was_ordered(movement, command, limits) and commands.has(command)
     }
   }
 
-  commands = given_commands(readings, edit leftovers)
-  spec idle = leftovers
   var next_move = 0
   for at, command in commands {
     invariant every n: Int {
       in_movements(moves, n) + in_leftovers(leftovers, n)
-        == in_movements(old moves, n) + in_readings(commands[..at], n) + in_leftovers(idle, n)
+        == in_movements(old moves, n)
+          + in_readings(commands[..at], n)
+          + in_leftovers(old leftovers, n)
     }
 
     while next_move < moves.size and moves[next_move].start() < command.time { next_move += 1 }

@@ -1,5 +1,6 @@
 // Turns a whole log into episodes, leftovers and outages.
 import ./breakers { Breaker, Table }
+import ./commands { given_commands }
 import ./episodes { Episode, find_episodes, in_episodes }
 import ./event_log
 import ./leftovers { Leftover, in_leftovers }
@@ -131,17 +132,17 @@ fn follow_breaker(
   prove in_order == by_time(readings)
   news = drop_repeats(in_order, edit leftovers)
 
-  var changes = List<Reading>(), commands = List<Reading>()
+  var changes = List<Reading>(), command_lines = List<Reading>()
   for at, reading in news {
     invariant every n: Int {
-      in_readings(changes, n) + in_readings(commands, n) == in_readings(news[..at], n)
+      in_readings(changes, n) + in_readings(command_lines, n) == in_readings(news[..at], n)
     }
 
     invariant changes == contact_lines(news[..at])
 
     match reading.role {
       :a | :b => changes.push(reading)
-      :open_command | :close_command => commands.push(reading)
+      :open_command | :close_command => command_lines.push(reading)
     }
   }
 
@@ -149,6 +150,7 @@ fn follow_breaker(
   proof contact_lines_keep_levels(news, :a)
   proof contact_lines_keep_levels(news, :b)
   movements = find_movements(changes, breaker.limits, log_end, proof_only(in_order))
+  commands = given_commands(command_lines, in_order, edit leftovers)
   episodes =
     find_episodes(breaker, movements, commands, log_end, edit leftovers, proof_only(in_order))
   History { movements, episodes }

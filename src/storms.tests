@@ -228,7 +228,8 @@ test "an outage of a command's contact changes no episode" (seed: u32, is_marked
   for index, step in steps {
     if step.contact is "OPEN" | "CLOSE" { continue }
     for contact in ["OPEN", "CLOSE"] {
-      last = steps[..index].last_where(s => s.contact == contact and s.mark != "BAD") else continue
+      own = steps[..index].filter(s => s.contact == contact)
+      last = own.last_where(s => s.is_on or s.mark != "BAD") else continue
       outages.push(Step { ..last, ms: step.ms, mark: "BAD" })
       outages.push(Step { ..last, ms: step.ms, mark: if is_marked { "STATUS" } else { "GOOD" } })
     }
