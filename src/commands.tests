@@ -81,6 +81,12 @@ test "an operator's opening is never a lockout" {
     == [:interrupted, :planned_open]
 }
 
+test "only the movement after first status lines may be an attempt, and not on command" {
+  (found_open, work) = ("100 A OFF STATUS; 100 B ON STATUS;", closes(300) + "900 OPEN ON;")
+  expect outcomes("{found_open} {each(0, 200)} CLOSE ON; {work} {opens(1000)} {closes(1500)}")
+    == [:planned_close, :planned_open, :closed]
+}
+
 test "a fault just after a planned closing is an episode of its own" {
   expect outcomes("0 CLOSE ON; {closes(100)} {opens(200)}") == [:planned_close, :no_reclose]
 }

@@ -93,6 +93,33 @@ test "a closing soon after doubt may be an attempt" {
   expect outcomes(doubt + "6000 A ON STATUS; 6000 B OFF STATUS") == [:unseen_change, :unseen_change]
 }
 
+test "a closing soon after first status lines may be an attempt" {
+  found_open = "0 A OFF STATUS; 1000 B ON STATUS;"
+  expect episodes_of(found_open + closes(1300) + opens(1500), 1_000_000)
+      .map(e => (e.outcome, e.start, e.lines))
+    == [(Outcome.unknown, at(1300), [3, 4, 5, 6])]
+  expect outcomes(found_open + closes(21_000)) == [:unknown]
+  expect outcomes(found_open + closes(21_001)) == [:closed]
+  expect outcomes(found_open + "2000 A ON STATUS; 2000 B OFF STATUS") == [:unknown]
+
+  // A flicker before the closing is no movement, and nor is one before the status lines.
+  expect outcomes(found_open + "2000 A ON; 2020 A OFF;" + closes(3000)) == [:unknown, :flicker]
+  expect outcomes("0 A ON; 20 A OFF; 1000 B ON STATUS;" + closes(3000)) == [:unknown, :flicker]
+}
+
+test "a sequence that begins after first status lines ends as any other does" {
+  attempt = "0 A OFF STATUS; 0 B ON STATUS;" + closes(500)
+  expect outcomes(attempt + opens(60_540) + closes(80_580)) == [:unknown]
+  expect outcomes(attempt + opens(60_541)) == [:unknown, :no_reclose]
+}
+
+test "doubt in both the trip and the attempt leaves one episode" {
+  trip = "0 A ON STATUS; 0 B OFF STATUS; 1000 A OFF BAD; 1020 A OFF; 1040 B ON;"
+  attempt = "1500 B OFF BAD; 1520 B OFF; 1540 A ON;"
+  expect episodes_of(trip + attempt + opens(1700), 1_000_000).map(e => (e.outcome, e.start, e.end))
+    == [(Outcome.unknown, at(1000), at(1740))]
+}
+
 test "an outage doesn't swallow a fault that comes after the reclaim time" {
   outage = opens(0) + "1000 A OFF BAD; 50000 A ON STATUS; 50000 B OFF STATUS;"
   expect outcomes(outage + opens(61_000)) == [:unknown]

@@ -17,3 +17,5 @@ expect_report handover_limits 4 --from '2027-01-08 14:00' --until '2027-01-08 22
 expect_report blinks 3 --until '2027-01-08 14:00' --outages 5m
 expect_report blink_limits 3 --until '2027-01-08 14:00'
 expect_report repeated_command 4 --until '2027-01-08 14:00' --outages 5m
+expect_report first_lines 4 --until '2027-01-08 14:00' --outages 5m
+expect_report doubt_twice 3 --until '2027-01-08 14:00'
