@@ -1,5 +1,7 @@
 import ./fixtures { at, blinks, closes, north_limits, opens, readings_of }
 import ./movements { find_movements }
+import ./outage_model { moves_in }
+import ./storms { Step, condense_steps, noise }
 
 // North settles in 10 ms, travels in 100 ms, recloses within 20 s and reclaims in a minute. It
 // chatters at 6 changes, with pauses of up to 1 s.
@@ -147,4 +149,42 @@ test "chatter neither hides a reclosure nor holds it open" {
   chatter = blinks(60_000) + blinks(60_500) + blinks(61_000)
   expect outcomes(opens(0) + closes(500) + chatter + opens(61_500))
     == [:reclosed, :no_reclose, :chatter]
+}
+
+test "whatever leaves a breaker open, a closing within the wait is a possible attempt" (seed: u32) {
+  // The noise has no commands, and is mirrored so that it begins with the breaker open.
+  found_open = [("A", false), ("B", true)].map(((contact, is_on)) => {
+    Step { ms: 0, contact, is_on, mark: "STATUS" }
+  })
+
+  steps = found_open
+    + noise(seed, false)
+      .filter(step => step.contact is "A" | "B")
+      .map(step => Step { ..step, is_on: not step.is_on })
+  episodes = condense_steps(steps).episodes
+  moves = moves_in(steps, at(steps[steps.size - 1].ms))
+
+  for index in 1..moves.size {
+    (before, move) = (moves[index - 1], moves[index])
+    if (before.after, move.after) != (:open, :closed) { continue }
+    episode = episodes.first_where(e => e.lines.any(line => at(steps[line - 1].ms) == move.start))
+      else panic("every movement after the first is in an episode")
+
+    if move.start - before.end > 20s {
+      expect (episode.start, episode.end) == (move.start, move.end)
+      continue
+    }
+
+    if not (before.is_operation and move.is_operation) { expect episode.outcome == :unknown }
+    if index == 1 and before.end == at(0) {
+      expect episode.start == move.start  // The first status lines are leftovers.
+    } else {
+      expect episode.start <= before.start
+    }
+
+    if moves.get(index + 1) is some(next) {
+      reclaim_from = if move.is_operation { move.end } else { move.start }
+      expect (episode.end >= next.end) == (next.start - reclaim_from <= 1m)
+    }
+  }
 }

@@ -4,7 +4,7 @@ import ./movements { Position }
 import ./outages { Outage, OutageKind }
 import ./storms { Step, condense_steps, news_in, noise, position_at, state_at }
 
-data Move {
+pub data Move {
   start: Moment,
   end: Moment,
   before: Position?,
@@ -44,7 +44,7 @@ fn only_flutters(changes: [Step]) -> Bool {
   not has_pause_over(changes, 1000)
 }
 
-fn moves_in(steps: [Step], log_end: Moment) -> List<Move> {
+pub fn moves_in(steps: [Step], log_end: Moment) -> List<Move> {
   news = news_in(steps)
   var moves = List<Move>(), first = 0
   for index, step in news {
