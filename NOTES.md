@@ -2,6 +2,7 @@
 
 ## Open questions about the spec
 - **Should the next shift print an episode that the shift before called `unknown`, if later lines change that?** It doesn't, unless the episode reaches the shift, since the ticket names only `unfinished`. It matters if the handover falls in a slow flicker during a lockout's wait: the first report says `unknown`, and the next has the flicker and the outage, but no `lockout`.
+- **Does a closing that wasn't seen have a command, if one was given just before it?** It doesn't, since only an operation answers a command. So within `reclose_wait` of doubt or first status lines it may be an attempt, and is `unknown`. The alternative is `unseen_change`, which would trust a command that nothing was seen to answer.
 
 ## Rules that must always hold
 1. Every line of my log is in exactly one episode or in the leftover list.
@@ -45,7 +46,8 @@
 - Each wait runs from the last change of one movement to the first change of the next, and one that's exactly at its limit is within it.
 - There's no limit on the number of attempts. Any closing within `reclose_wait` that has no command is taken as one.
 - An operation that takes longer than `travel` is counted, and its sequence goes on, but the outcome is `unknown`. The same goes for a sequence that has doubt before its verdict: a bad line, a status line with news, or contacts that neither operate nor just flicker.
-- After doubt that leaves the breaker open, a closing with no command within `reclose_wait` joins that `unknown` episode, even if no trip was seen. If doubt in a sequence leaves it closed, an opening joins within `reclaim` of when the doubt began.
+- When doubt or first status lines leave a breaker open, its next movement may be an attempt if it has no command, begins within `reclose_wait` and leaves the breaker closed, whether or not the closing was seen. Its episode is `unknown`, takes in that doubt, and goes on as any reclosing sequence does. First status lines stay leftovers.
+- If doubt in a sequence leaves it closed, an opening joins within `reclaim` of when the doubt began.
 - Chatter and flickers get records of their own, which may overlap a reclosing sequence and don't extend it. A flicker that outlasts `travel` and isn't part of chatter is `unknown`.
 - Blinks on both contacts are chatter or a flicker, as on one. But if one stays away for `settle` or longer, and the other is also away at some point in that time, it's doubt, since the breaker may have operated. Within one millisecond, the log's order says whether both were away.
 - A blink that's shorter than `settle` isn't a contact that sticks, even in a table whose `travel` and `chatter_gap` are shorter still. But one that comes less than `settle` before or after a movement is part of that movement.

@@ -66,7 +66,7 @@ It's a CSV file with a row for each breaker, like [examples/breakers.csv](exampl
 | `closed` | It closed with no command, and not as an automatic attempt. |
 | `chatter`, `flicker` | One contact or both changed and came back, with no operation. A flicker has too few changes close together to be chatter. |
 | `unseen_change` | It was found in the other position, after a status line or a bad one. |
-| `unknown` | Its contacts agreed for longer than `travel`, or couldn't be trusted. Or one stayed away for `settle` or longer, and the other blinked in that time. |
+| `unknown` | Its contacts agreed for longer than `travel`, or couldn't be trusted. Or one stayed away for `settle` or longer, and the other blinked in that time. Or doubt or first status lines left it open, and it closed within `reclose_wait` with no command, which may have been an attempt. |
 | `unfinished` | The log ends too soon to tell. |
 
 An episode lasts from its first change to its last, or to the log's end if the breaker never came to rest. POSITION is where it was then: `open`, `closed`, `moving` if its contacts agree and the travel time isn't up, or else `unknown`.
@@ -196,7 +196,7 @@ The proofs stop there, and these are only tested:
 - **That what happened is reported.** The claims would allow `unknown` in place of any verdict, or an operation that's missed. They don't require an episode for a `BAD` contact, or for contacts that agree for too long in the middle of the log.
 - **That blinks change no verdict and no outage,** if each is shorter than `settle` and the breaker is otherwise at rest.
 - **That a verdict's closings were automatic attempts.** The claims would allow `reclosed` for a breaker that an operator closed hours later, or with a `BAD` line between the trip and the closing.
-- **That a closing which may have been an automatic attempt isn't called `closed`.** It still can be just after a breaker's first lines, or after a `planned_open`. See [REVIEWS.md](REVIEWS.md).
+- **That a closing which may have been an automatic attempt isn't called `closed` or `unseen_change`.** It still can be if it's the breaker's first lines, or comes after an opening on command.
 - **Commands.** That only the latest command counts, and only for the next movement. Also that an operation which answers it is called planned, and that `interrupted` takes a command.
 - **Repeats that look like seen changes.** That a `GOOD` line which repeats a state after a `BAD` one gives no operation. Also that replaying the log from an earlier line changes no episode, even if a contact changed twice in one millisecond.
 - **Where one episode ends and the next begins,** and so the durations. Also that an episode lists no lines but its own, the choice between `moving` and `unknown` or `chatter` and `flicker`, each leftover's reason, and the order of the records.

@@ -26,7 +26,7 @@ pub type Outcome =
   | flicker        // A contact changed and came back, too few times to be chatter.
   | unseen_change  // It was found in the other position.
   | unfinished     // The log ends too soon to tell.
-  | unknown        // Its contacts agreed for too long, or couldn't be trusted.
+  | unknown        // Its contacts agreed too long or weren't trusted, or a trip may be missing.
 
 pub data Episode {
   breaker: Text,
@@ -85,14 +85,35 @@ fn deadline_after(movement: Movement, limits: Limits) -> Moment? {
   }
 }
 
-fn carries_on_sequence(run: [Movement], next: Movement, limits: Limits) -> Bool {
+// Says whether `next` may be an automatic attempt, whether or not it or a trip before it was seen.
+fn may_be_attempt(before: Movement, next: Movement, limits: Limits) -> Bool {
+  (before.position, next.position) == (:open, :closed)
+    and next.command is none
+    and next.start() <= before.end + limits.reclose_wait
+}
+
+// First status lines are leftovers, so they aren't among `moves`. Returns where the movement after
+// them is, if that may be an attempt.
+fn attempt_after_status(movements: [Movement], moves: [Movement], limits: Limits) -> Int? {
+  status = try movements.first_where(movement => movement.kind == :first_status)
+  at = try moves.find_where(movement => movement.start() > status.end)
+  if may_be_attempt(status, moves[at], limits) { at } else { none }
+}
+
+// `began_earlier` says that the run's first movement may itself be an attempt.
+fn carries_on_sequence(
+  run: [Movement],
+  began_earlier: Bool,
+  next: Movement,
+  limits: Limits,
+) -> Bool {
   require run.size > 0
 
   if run[0].command is not none or next.command is not none { return false }
 
-  // Doubt that's followed by a closing may have hidden the trip.
-  may_be_trip = run[0].kind == :opening or (run.get(1) else next).kind == :closing
-  if not may_be_trip { return false }
+  // Doubt that's followed by an attempt may have hidden the trip.
+  may_be_trip = run[0].kind == :opening or may_be_attempt(run[0], run.get(1) else next, limits)
+  if not may_be_trip and not began_earlier { return false }
   deadline_after(run[run.size - 1], limits) is some(deadline) and next.start() <= deadline
 }
 
@@ -161,9 +182,11 @@ fn sequence_episode(
   summarize(breaker, run, sequence_outcome(run, next, breaker.limits, log_end), log)
 }
 
+// The movement at `early_attempt` may belong to a sequence that began before the breaker's lines.
 fn sequence_episodes(
   breaker: Breaker,
   moves: [Movement],
+  early_attempt: Int?,
   log_end: Moment,
   log: ProofOnly<List<Reading>>,
 ) -> List<Episode> {
@@ -184,13 +207,23 @@ fn sequence_episodes(
     invariant every n: Int { in_episodes(episodes, n) == in_movements(moves[..first], n) }
 
     // Only a reclosing sequence grows beyond one movement.
-    invariant at == moves.size or is_sequence(moves[first..at + 1])
+    invariant at == moves.size or early_attempt == first or is_sequence(moves[first..at + 1])
 
     run = moves[first..at + 1]
     next = moves.get(at + 1)
-    if next is some(movement) and carries_on_sequence(run, movement, breaker.limits) { continue }
+    began_earlier = early_attempt == first
+    if next is some(movement)
+        and carries_on_sequence(run, began_earlier, movement, breaker.limits) {
+      continue
+    }
 
-    episodes.push(sequence_episode(breaker, run, next, log_end, log))
+    episodes.push(
+      if began_earlier {
+        summarize(breaker, run, :unknown, log)
+      } else {
+        sequence_episode(breaker, run, next, log_end, log)
+      }
+    )
     first = at + 1
   }
 
@@ -298,5 +331,7 @@ pub fn find_episodes(
   }
 
   match_commands(edit moves, commands, breaker.limits, edit leftovers)
-  sequence_episodes(breaker, moves, log_end, log) + chatter_episodes(breaker, flickers, log)
+  early_attempt = attempt_after_status(movements, moves, breaker.limits)
+  sequence_episodes(breaker, moves, early_attempt, log_end, log)
+    + chatter_episodes(breaker, flickers, log)
 }

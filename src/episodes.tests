@@ -92,7 +92,9 @@ test "a closing soon after doubt may be an attempt" {
   doubt = "0 A ON STATUS; 0 B OFF STATUS; 5000 A OFF STATUS; 5000 B ON STATUS;"
   expect outcomes(doubt + closes(25_000)) == [:unknown]
   expect outcomes(doubt + closes(25_001)) == [:unseen_change, :closed]
-  expect outcomes(doubt + "6000 A ON STATUS; 6000 B OFF STATUS") == [:unseen_change, :unseen_change]
+  expect outcomes(doubt + "25000 A ON STATUS; 25000 B OFF STATUS") == [:unknown]
+  expect outcomes(doubt + "25001 A ON STATUS; 25001 B OFF STATUS")
+    == [:unseen_change, :unseen_change]
 }
 
 test "a closing soon after first status lines may be an attempt" {
