@@ -41,6 +41,12 @@ for pause in 1 20; do
 done
 
 awk "$line"' BEGIN {
+  for (t = 0; t < 50000 * 16; t += 16) {
+    line(t, "A0", "OFF"); line(t + 2, "A0", "ON"); line(t + 8, "B0", "ON"); line(t + 10, "B0", "OFF")
+  }
+}' | expect_episodes 1 chatter
+
+awk "$line"' BEGIN {
   for (t = 0; t < 50000 * 1000; t += 1000) {
     line(t, "A0", "OFF"); line(t + 40, "B0", "ON"); line(t + 500, "B0", "OFF"); line(t + 540, "A0", "ON")
   }
@@ -90,5 +96,13 @@ recloses | "$PROGRAM" table --json --outages 5m --from '2027-01-08 04:10:00.300'
 counts=$(for word in reclosed before_start '"kind":"momentary"'; do grep -c "$word" out; done | paste -sd ' ' -)
 if [ "$counts" != "125000 502000 125000" ]; then
   echo "expected 125000 reclosures, 502000 old lines and 125000 outages, but got: $counts"
+  exit 1
+fi
+
+# The same, from ten seconds into every breaker's reclaim time.
+recloses | "$PROGRAM" table --json --outages 5m --from '2027-01-08 04:10:10' --until '2027-01-09 00:00' > out
+counts=$(for word in reclosed before_start '"kind":"momentary"'; do grep -c "$word" out; done | paste -sd ' ' -)
+if [ "$counts" != "125000 504000 125000" ]; then
+  echo "expected 125000 reclosures, 504000 old lines and 125000 outages, but got: $counts"
   exit 1
 fi
