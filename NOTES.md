@@ -8,7 +8,7 @@
 1. Every line of my log is in exactly one episode or in the leftover list.
 2. A breaker whose two contacts agree is shown as moving or unknown, never as open or closed.
 3. Status lines repeated after a reconnection never count as operations.
-4. I'm told that a breaker reclosed only if it stayed closed, and that it locked out only if it tried to close and then stayed open.
+4. I'm told that a breaker reclosed only if it stayed closed, and that it locked out only if it tried to close and then stayed open. That goes by the lines that can be read.
 5. A fault is never passed off as planned switching: that takes an operator's command, just before the breaker moved that way.
 6. One chattering contact never counts as an operation.
 7. From its first a or b line on, whenever a breaker is settled open, it's in exactly one outage.
@@ -22,6 +22,7 @@
 ### Settled by the owner
 - The log's columns and quality marks are the ones that README.md defines.
 - Switching is planned only if the table names a contact for the operator's command, and that command was given.
+- What README.md lists under Limits stays as it is.
 - An opening with no attempt to close is `no_reclose`, and not a lockout.
 - A status line is one that's marked `STATUS`, gives the state that its contact already has, or copies an earlier line. An unmarked one that is its contact's first line is taken as a change, so a breaker's first two count as an operation.
 - `OFF`, `ON`, `OFF` in one millisecond is a bounce, so a contact always ends a millisecond as its last line says. A replay that stops partway through a millisecond is taken at its word, unless the rest follows later, and that can add an operation.
@@ -42,10 +43,10 @@
 - Lines with the same time keep the log's order. A second line with the same time, contact and state is a repeat, even if the contact changed in between, unless it takes the contact back to the state of its last line with that time.
 - A position that's left within the same millisecond never counts, even if `settle` is zero.
 - A contact whose first line is `GOOD` is taken to have been in the other state until then. One that the log hasn't mentioned leaves the position unknown. The other's chatter is then reported if its first line is `GOOD`, and is otherwise part of an `unknown` episode.
-- A contact with a `BAD` line stays untrusted until its next `GOOD` or `STATUS` line. A gap in the link with no `BAD` line can't be seen, so it counts as time in which nothing happened.
+- An a or b contact with a `BAD` line stays untrusted until its next `GOOD` or `STATUS` line. A gap in the link with no `BAD` line can't be seen, so it counts as time in which nothing happened.
 - Each wait runs from the last change of one movement to the first change of the next, and one that's exactly at its limit is within it.
-- There's no limit on the number of attempts. Any closing within `reclose_wait` that has no command is taken as one.
-- An operation that takes longer than `travel` is counted, and its sequence goes on, but the outcome is `unknown`. The same goes for a sequence that has doubt before its verdict: a bad line, a status line with news, or contacts that neither operate nor just flicker.
+- There's no limit on the number of attempts. A closing with no command is taken as one if it's within `reclose_wait` of an opening that had none either.
+- An operation that takes longer than `travel` is counted, and its sequence goes on, but the outcome is `unknown`. The same goes for a sequence that has doubt before its verdict: a bad line of the a or b contact, a status line with news of one, or contacts that neither operate nor just flicker.
 - When doubt or first status lines leave a breaker open, its next movement may be an attempt if it has no command, begins within `reclose_wait` and leaves the breaker closed, whether or not the closing was seen. Its episode is `unknown`, takes in that doubt, and goes on as any reclosing sequence does. First status lines stay leftovers.
 - If doubt in a sequence leaves it closed, an opening joins within `reclaim` of when the doubt began.
 - Chatter and flickers get records of their own, which may overlap a reclosing sequence and don't extend it. A flicker that outlasts `travel` and isn't part of chatter is `unknown`.

@@ -1,6 +1,6 @@
 # condense
 
-Condenses a substation's log of contact changes into one record for each episode, telling successful reclosures from lockouts, chattering contacts and planned switching. Every line of the log is listed in one episode or among the leftovers. It can also report each breaker's outages, and which breakers are still open.
+Condenses a substation's log of contact changes into one record for each episode, telling successful reclosures from lockouts, chattering contacts and planned switching. Every line of the log is listed in one episode or among the leftovers. It can also report each breaker's outages, and which breakers are still open. There are [limits](#limits) to what it can tell.
 
     stet build
     tmp/main examples/breakers.csv examples/storm.log
@@ -58,15 +58,15 @@ It's a CSV file with a row for each breaker, like [examples/breakers.csv](exampl
 ## The report
 | Outcome | What happened |
 |-|-|
-| `reclosed` | It opened, closed by itself after one attempt or more, and stayed closed for `reclaim`. |
+| `reclosed` | It opened, closed with no command after one attempt or more, and stayed closed for `reclaim`. |
 | `lockout` | It tried to close, opened again, and stayed open for `reclose_wait`. |
-| `no_reclose` | It opened with no command, and made no attempt within `reclose_wait`. |
+| `no_reclose` | It opened with no command, and didn't close within `reclose_wait`. |
 | `interrupted` | An operator switched it before one of those was decided. |
 | `planned_open`, `planned_close` | It answered an operator's command. That's a `GOOD` line that turns the command's contact on, and not one that repeats a `BAD` line. |
-| `closed` | It closed with no command, and not as an automatic attempt. |
+| `closed` | It closed with no command, and not within `reclose_wait` of a trip, doubt or first status lines that left it open. |
 | `chatter`, `flicker` | One contact or both changed and came back, with no operation. A flicker has too few changes close together to be chatter. |
 | `unseen_change` | It was found in the other position, after a status line or a bad one. |
-| `unknown` | Its contacts agreed for longer than `travel`, or couldn't be trusted. Or one stayed away for `settle` or longer, and the other blinked in that time. Or doubt or first status lines left it open, and it closed within `reclose_wait` with no command, which may have been an attempt. |
+| `unknown` | Its contacts agreed for longer than `travel`, or couldn't be trusted. Or one stayed away for `settle` or longer, and the other blinked in that time. Or it closed with no command within `reclose_wait` of doubt or first status lines that left it open, and so may have made an attempt. |
 | `unfinished` | The log ends too soon to tell. |
 
 An episode lasts from its first change to its last, or to the log's end if the breaker never came to rest. POSITION is where it was then: `open`, `closed`, `moving` if its contacts agree and the travel time isn't up, or else `unknown`.
@@ -83,7 +83,7 @@ An episode lasts from its first change to its last, or to the log's end if the b
 | `idle_command` | has a command's contact going off, or only reports its state |
 
 ## Outages
-An episode lasts only while the breaker is working, so Harbor's lockout above shows as 16 seconds though its customers were off for 47 minutes. `--outages LIMIT` pairs each trip with its restoration. LIMIT is written like the table's times, and one that's missing, negative or unreadable exits with 2. It adds two tables after the leftovers, and changes nothing else. With `--outages 5m`, the example gains:
+An episode lasts only while the breaker is working, so Harbor's lockout above shows as 16 seconds though its customers were off for 47 minutes. `--outages LIMIT` reports the time from a trip to a restoration that holds. LIMIT is written like the table's times, and one that's missing, negative or unreadable exits with 2. It adds two tables after the leftovers, and changes nothing else. With `--outages 5m`, the example gains:
 
 ```text
 BREAKER    START                    END                      KIND        SECONDS  DOUBT  OPENINGS
@@ -98,7 +98,7 @@ Quarry     unknown           0          0        0     0.000
 
 **A gap in the link with no `BAD` line can hide an outage.** It counts as time in which nothing happened, so a breaker that opened and closed again during the gap shows none.
 
-Here a *movement* runs from a breaker's first change until it settles or the log ends. First status lines and doubt, such as a `BAD` line or a contact that sticks, are movements too. Chatter and flickers, even slow ones, are not, and affect no outage. `--until` sets the log's end here too.
+Here a *movement* runs from a breaker's first change until it settles or the log ends. First status lines and doubt, such as a `BAD` line of the a or b contact or a contact that sticks, are movements too. Chatter and flickers, even slow ones, are not, and affect no outage. `--until` sets the log's end here too.
 - **An outage starts** at the first change of a movement that leaves the breaker open, unless one is going on. If `GOOD` first lines show that it was open beforehand, one starts at the first line of its a or b contact. Doubt that doesn't leave it open starts none.
 - **It ends** at the last change of a movement that leaves the breaker closed. If it began with a `planned_open`, that's the next such movement. Otherwise the log has to go on for all of `reclaim`, with no movement beginning in that time. So closing onto a fault continues a lockout's outage, but after planned work it starts a new one.
 
@@ -156,6 +156,21 @@ Quarry     unknown           0          0        0     0.000
 
 Without `--until`, the log still ends at its latest time, even if TIME is later. The report then has only the outages with no END, the episodes of breakers that never came to rest, and those whose wait would still be running at TIME.
 
+## Limits
+These can hide a lockout, or give the wrong verdict:
+- **A breaker whose first lines are the closing itself** is `closed`, even if that was an attempt. If it then trips and stays open, that's `no_reclose`.
+- **A closing just after an opening on command** is never an attempt. If it has no command and trips again, the report has `planned_open`, `closed` and `no_reclose`.
+- **An attempt that moves only one contact** is a `flicker`, and doesn't extend `reclose_wait`. So a later attempt can be `closed`, between two of `no_reclose`.
+- **A malformed line leaves no doubt in a verdict.** If a lockout's last trip is garbled, the report can say `reclosed`. Only the `malformed` row, a message and the exit code warn of it, and with `--from` they do so in every shift.
+- **A command whose line is `BAD` leaves no doubt either.** It's no command, so an operator's closing can be `reclosed`, and an opening `no_reclose`.
+
+These affect the outages:
+- **One that spans a handover** counts in full in both shifts.
+- **Planned work can count as `sustained`,** if it begins within `reclaim` of a reclosure. So can an opening whose command looks like a repeat, because the line that turned the previous one off was lost.
+- **Time spent closed between reclosures counts as outage,** if it's within `reclaim`. Seven trips of 0.5 s, 55 s apart, are one outage of 330 s.
+- **A status line that confirms an outage doesn't count toward it.** If later ones find the breaker closed, all the time since the trip is DOUBT, and the outage is `unknown`.
+- **A breaker whose b contact has failed has no outages.** Its reclosures can be `chatter`, and its lockout is `unknown`. In the outage tables, only its POSITION of `unknown` warns of that.
+
 ## What's proved, and what's tested
 What's proved holds for every table and every log. It's stated with four terms:
 - A *seen change* is a `GOOD` line that differs from that contact's line before it, if it has one.
@@ -196,7 +211,7 @@ The proofs stop there, and these are only tested:
 - **That what happened is reported.** The claims would allow `unknown` in place of any verdict, or an operation that's missed. They don't require an episode for a `BAD` contact, or for contacts that agree for too long in the middle of the log.
 - **That blinks change no verdict and no outage,** if each is shorter than `settle` and the breaker is otherwise at rest.
 - **That a verdict's closings were automatic attempts.** The claims would allow `reclosed` for a breaker that an operator closed hours later, or with a `BAD` line between the trip and the closing.
-- **That a closing which may have been an automatic attempt isn't called `closed` or `unseen_change`.** It still can be if it's the breaker's first lines, or comes after an opening on command.
+- **That a closing which may have been an automatic attempt isn't called `closed` or `unseen_change`.** The [limits](#limits) say where it still can be.
 - **Commands.** That only the latest command counts, and only for the next movement. Also that an operation which answers it is called planned, and that `interrupted` takes a command.
 - **Repeats that look like seen changes.** That a `GOOD` line which repeats a state after a `BAD` one gives no operation. Also that replaying the log from an earlier line changes no episode, even if a contact changed twice in one millisecond.
 - **Where one episode ends and the next begins,** and so the durations. Also that an episode lists no lines but its own, the choice between `moving` and `unknown` or `chatter` and `flicker`, each leftover's reason, and the order of the records.

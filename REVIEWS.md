@@ -1,4 +1,5 @@
 # Reviews
+The two bugs below have since been fixed, as have points 1, 8 and 12. The owner kept the other points, and README.md lists them as limits.
 
 ## 2027-01-09, after `--from` (9baf9e4)
 One small bug was found, and none in `--from`. The cases use examples/breakers.csv and its breaker Mill Road.

@@ -21,7 +21,7 @@ pub type Outcome =
   | interrupted  // An operator switched it before the sequence was over.
   | planned_open
   | planned_close
-  | closed  // It closed with no command, and not as an automatic attempt.
+  | closed  // It closed with no command, and outside any reclosing sequence.
   | chatter
   | flicker        // A contact changed and came back, too few times to be chatter.
   | unseen_change  // It was found in the other position.
