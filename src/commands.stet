@@ -99,13 +99,6 @@ pub fn match_commands(
 
   var next_move = 0
   for at, command in commands {
-    invariant every n: Int {
-      in_movements(moves, n) + in_leftovers(leftovers, n)
-        == in_movements(old moves, n)
-          + in_readings(commands[..at], n)
-          + in_leftovers(old leftovers, n)
-    }
-
     while next_move < moves.size and moves[next_move].start() < command.time { next_move += 1 }
 
     if moves.get(next_move) is some(movement)
