@@ -50,7 +50,7 @@
 - When doubt or first status lines leave a breaker open, its next movement may be an attempt if it has no command, begins within `reclose_wait` and leaves the breaker closed, whether or not the closing was seen. Its episode is `unknown`, takes in that doubt, and goes on as any reclosing sequence does. First status lines stay leftovers.
 - If doubt in a sequence leaves it closed, an opening joins within `reclaim` of when the doubt began.
 - Chatter and flickers get records of their own, which may overlap a reclosing sequence and don't extend it. A flicker that outlasts `travel` and isn't part of chatter is `unknown`.
-- Blinks on both contacts are chatter or a flicker, as on one. But if one stays away for `settle` or longer, and the other is also away at some point in that time, it's doubt, since the breaker may have operated. Within one millisecond, the log's order says whether both were away.
+- Blinks on both contacts are chatter or a flicker, as on one. But if one stays away for `settle` or longer, and the other is also away at some point in that time, it's doubt, since the breaker may have operated. Within one millisecond, the log's order says whether both were away, repeats aside.
 - A blink that's shorter than `settle` isn't a contact that sticks, even in a table whose `travel` and `chatter_gap` are shorter still. But one that comes less than `settle` before or after a movement is part of that movement.
 - Only the latest command before a movement counts, and only for that movement. Its line is in the episode, which still starts when the breaker moves.
 - Once any line shows a command's contact on, even a `BAD` one, it gives no command until a line that isn't `BAD` has shown it off. A `BAD` line that shows it off changes nothing. A `BAD` line that follows another is listed as a `repeat`, but counts for this all the same.

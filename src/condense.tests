@@ -44,6 +44,11 @@ test "an opening that bounces within a millisecond is counted" {
     == [("North", :no_reclose, [1, 2, 3, 4, 5, 6])]
 }
 
+test "a copy within one millisecond doesn't put both contacts away together" {
+  script = "0 B ON; 0 B OFF; 0 B ON; 0 A OFF; 0 B OFF; 40 A ON"
+  expect outline(condensed(log_of(script))) == [("North", :flicker, [1, 2, 4, 6])]
+}
+
 test "a pause that's within the travel time can still be too long for chatter" {
   log = log_of("0 A OFF; 90 A ON; 110 A OFF; 200 A ON; 220 A OFF; 310 A ON")
   (gap, outcome) = each(("90ms", Outcome.chatter), ("89ms", Outcome.flicker))

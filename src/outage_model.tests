@@ -44,8 +44,20 @@ fn only_flutters(changes: [Step]) -> Bool {
   not has_pause_over(changes, 1000)
 }
 
+// A second step with the same time, contact and state is a repeat, unless the contact ends that
+// millisecond in that state.
+fn without_copies(steps: [Step]) -> List<Step> {
+  var kept = List<Step>()
+  for step in steps {
+    is_copy = kept.any(s => (s.ms, s.contact, s.state()) == (step.ms, step.contact, step.state()))
+    if not is_copy or step.state() == state_at(steps, step.contact, at(step.ms)) { kept.push(step) }
+  }
+
+  kept
+}
+
 pub fn moves_in(steps: [Step], log_end: Moment) -> List<Move> {
-  news = news_in(steps)
+  news = news_in(without_copies(steps))
   var moves = List<Move>(), first = 0
   for index, step in news {
     after = position_at(steps, at(step.ms))

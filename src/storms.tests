@@ -309,7 +309,7 @@ test "a log that ends with the contacts agreeing says so" (seed: u32) {
 }
 
 // What a step says of its contact, or none if that can't be trusted.
-fn Step.state(self) -> Bool? {
+pub fn Step.state(self) -> Bool? {
   if @mark == "BAD" { none } else { @is_on }
 }
 
