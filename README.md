@@ -161,6 +161,7 @@ These can hide a lockout, or give the wrong verdict:
 - **A breaker whose first lines are the closing itself** is `closed`, even if that was an attempt. If it then trips and stays open, that's `no_reclose`.
 - **A closing just after an opening on command** is never an attempt. If it has no command and trips again, the report has `planned_open`, `closed` and `no_reclose`.
 - **An attempt that moves only one contact** is a `flicker`, and doesn't extend `reclose_wait`. So a later attempt can be `closed`, between two of `no_reclose`.
+- **A handover during a slow flicker** can hide a lockout whose wait is still running. The first shift's report calls the episode `unknown`, and only an `unfinished` one is handed on. So the next report has the flicker and the outage, but no `lockout`.
 - **A malformed line leaves no doubt in a verdict.** If a lockout's last trip is garbled, the report can say `reclosed`. Only the `malformed` row, a message and the exit code warn of it, and with `--from` they do so in every shift.
 - **A command whose line is `BAD` leaves no doubt either.** It's no command, so an operator's closing can be `reclosed`, and an opening `no_reclose`.
 
