@@ -1,19 +1,8 @@
 #!/bin/sh
 # Runs the built program, $PROGRAM, on the examples in README.md, and checks its exit codes.
 set -eu
+. "$(dirname "$0")/helpers.sh"
 examples=$(dirname "$0")/../examples
-
-# Runs the program, saves its messages in the file err, and checks its exit code.
-expect_exit() {
-  expected_code=$1
-  shift
-  code=0
-  "$PROGRAM" "$@" 2> err || code=$?
-  if [ "$code" != "$expected_code" ]; then
-    echo "$*: expected exit code $expected_code, but got $code: $(cat err)" >&2
-    exit 1
-  fi
-}
 
 expect_exit 0 "$examples/breakers.csv" "$examples/storm.log" > out
 diff "$examples/storm.txt" out
