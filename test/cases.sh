@@ -36,3 +36,15 @@ expect_report lockouts/blink_limits three 0 --until '2027-01-08 14:00'
 expect_report lockouts/repeated_command four_depot 0 --until '2027-01-08 14:00' --outages 5m
 expect_report lockouts/first_lines four_depot 0 --until '2027-01-08 14:00' --outages 5m
 expect_report lockouts/doubt_twice three 0 --until '2027-01-08 14:00'
+
+# These are at the edge of a rule, or show one of README.md's limits.
+expect_report edges/time_limits four_depot 0 --until '2027-01-08 14:00'
+expect_report edges/handover_in_flicker two 0 --from '2027-01-08 14:00' --until '2027-01-08 22:00' --outages 5m
+expect_report edges/unseen_closing three 0 --until '2027-01-08 14:00' --outages 5m
+expect_report edges/slow_settle slow_settle 0 --until '2027-01-08 14:00'
+expect_report edges/replay one 0 "$cases/edges/replay.log" --until '2027-01-08 14:00' --json
+expect_report edges/begins_with_closing no_commands 0 --until '2027-01-08 14:00'
+expect_report edges/joined_lines one 1 --until '2027-01-08 14:00'
+grep -qF malformed err
+expect_report edges/shared_contact shared_contact 2
+grep -qF Mill.B err
