@@ -12,11 +12,15 @@ line='function line(ms, contact, state) {
     ms / 3600000, ms / 60000 % 60, ms / 1000 % 60, ms % 1000, contact, state
 }'
 
-# Condenses standard input, and checks that it has so many episodes, all with this outcome.
-expect_episodes() {
-  "$PROGRAM" table --json --until '2027-01-09 00:00' > out
-  if [ "$(grep -c "\"outcome\":\"$2\"" out)" -ne "$1" ] || [ "$(wc -l < out)" -ne "$1" ]; then
-    echo "expected $1 records of $2, but got: $(head -c 500 out)"
+# Condenses standard input into the file out, with any more options.
+condense() { "$PROGRAM" table --json --until '2027-01-09 00:00' "$@" > out; }
+
+# Checks that out has so many records of this type, all with this word. A type of '.*' takes in all.
+expect_records() {
+  count=$1 type=$2 word=$3
+  grep "\"record\":\"$type\"" out > records || true
+  if [ "$(wc -l < records)" -ne "$count" ] || grep -qv ":\"$word\"" records; then
+    echo "expected $count records of $word, but got $(wc -l < records): $(head -c 500 records)"
     exit 1
   fi
 }
@@ -31,26 +35,30 @@ recloses() {
   }'
 }
 
-recloses | expect_episodes 250000 reclosed
+recloses | condense
+expect_records 250000 '.*' reclosed
 
 # One episode of 200,000 lines, of each kind that has no bound.
 for pause in 1 20; do
   awk -v pause=$pause "$line"' BEGIN {
     for (i = 0; i < 200000; i++) line(i * pause, "A0", i % 2 ? "ON" : "OFF")
-  }' | expect_episodes 1 chatter
+  }' | condense
+  expect_records 1 '.*' chatter
 done
 
 awk "$line"' BEGIN {
   for (t = 0; t < 50000 * 16; t += 16) {
     line(t, "A0", "OFF"); line(t + 2, "A0", "ON"); line(t + 8, "B0", "ON"); line(t + 10, "B0", "OFF")
   }
-}' | expect_episodes 1 chatter
+}' | condense
+expect_records 1 '.*' chatter
 
 awk "$line"' BEGIN {
   for (t = 0; t < 50000 * 1000; t += 1000) {
     line(t, "A0", "OFF"); line(t + 40, "B0", "ON"); line(t + 500, "B0", "OFF"); line(t + 540, "A0", "ON")
   }
-}' | expect_episodes 1 reclosed
+}' | condense
+expect_records 1 '.*' reclosed
 
 # The first opening bounces 400,000 times, and 80,000 attempts follow it.
 awk "$line"' BEGIN {
@@ -59,7 +67,8 @@ awk "$line"' BEGIN {
   for (t = 401000; t < 80401000; t += 1000) {
     line(t, "B0", "OFF"); line(t + 40, "A0", "ON"); line(t + 500, "A0", "OFF"); line(t + 540, "B0", "ON")
   }
-}' | expect_episodes 1 unknown
+}' | condense
+expect_records 1 '.*' unknown
 
 # A recorder whose clock has stopped: 200,001 changes with one time leave the contacts agreeing.
 awk "$line"' BEGIN {
@@ -67,21 +76,10 @@ awk "$line"' BEGIN {
   for (i = 0; i <= 200000; i++) line(0, "A0", i % 2 ? "ON" : "OFF")
   line(0, "B0", "OFF")
 }' | "$PROGRAM" table --json > out
-if [ "$(grep -c '"record":"episode"' out)" -ne 1 ] || ! grep -q '"position":"moving"' out; then
-  echo "expected one episode that's moving, but got: $(head -c 500 out)"
-  exit 1
-fi
+expect_records 1 episode moving
 
-# Reports the outages in standard input, and checks that there are so many, all of this kind.
-expect_outages() {
-  "$PROGRAM" table --json --outages 5m --until '2027-01-09 00:00' | grep '"record":"outage"' > out
-  if [ "$(grep -c "\"kind\":\"$2\"" out)" -ne "$1" ] || [ "$(wc -l < out)" -ne "$1" ]; then
-    echo "expected $1 $2 outages, but got: $(head -c 500 out)"
-    exit 1
-  fi
-}
-
-recloses | expect_outages 250000 momentary
+recloses | condense --outages 5m
+expect_records 250000 outage momentary
 
 # One outage of 50,000 attempts, with a flicker after each.
 awk "$line"' BEGIN {
@@ -89,20 +87,16 @@ awk "$line"' BEGIN {
     line(t, "A0", "OFF"); line(t + 40, "B0", "ON"); line(t + 500, "B0", "OFF"); line(t + 540, "A0", "ON")
     line(t + 700, "A0", "OFF"); line(t + 720, "A0", "ON")
   }
-}' | expect_outages 1 sustained
+}' | condense --outages 5m
+expect_records 1 outage sustained
 
-# The second half of the million lines, from the middle of a reclosure of every breaker.
-recloses | "$PROGRAM" table --json --outages 5m --from '2027-01-08 04:10:00.300' --until '2027-01-09 00:00' > out
-counts=$(for word in reclosed before_start '"kind":"momentary"'; do grep -c "$word" out; done | paste -sd ' ' -)
-if [ "$counts" != "125000 502000 125000" ]; then
-  echo "expected 125000 reclosures, 502000 old lines and 125000 outages, but got: $counts"
-  exit 1
-fi
+# Takes a time that leaves the second half of the million lines, and how many lines are before it.
+try_shift() {
+  recloses | condense --outages 5m --from "$1"
+  expect_records 125000 episode reclosed
+  expect_records "$2" leftover before_start
+  expect_records 125000 outage momentary
+}
 
-# The same, from ten seconds into every breaker's reclaim time.
-recloses | "$PROGRAM" table --json --outages 5m --from '2027-01-08 04:10:10' --until '2027-01-09 00:00' > out
-counts=$(for word in reclosed before_start '"kind":"momentary"'; do grep -c "$word" out; done | paste -sd ' ' -)
-if [ "$counts" != "125000 504000 125000" ]; then
-  echo "expected 125000 reclosures, 504000 old lines and 125000 outages, but got: $counts"
-  exit 1
-fi
+try_shift '2027-01-08 04:10:00.300' 502000  # Every breaker is in the middle of a reclosure.
+try_shift '2027-01-08 04:10:10' 504000      # Every breaker is ten seconds into its reclaim time.
