@@ -72,6 +72,11 @@ pub spec fn was_ordered(movement: Movement, command: Reading, limits: Limits) ->
     and movement.start() - command.time <= limits.command_wait
 }
 
+// The breaker did nothing in a flicker, or in first status lines, so a command waits through them.
+fn uses_up(movement: Movement, command: Reading) -> Bool {
+  movement.start() >= command.time and movement.kind is not :flicker | :first_status
+}
+
 // Gives each movement the latest command since the one before it began, if it answers that command.
 // So a command is used up by the next movement, and can't explain an automatic one after that.
 // Both lists are in time order.
@@ -99,7 +104,7 @@ pub fn match_commands(
 
   var next_move = 0
   for at, command in commands {
-    while next_move < moves.size and moves[next_move].start() < command.time { next_move += 1 }
+    while next_move < moves.size and not uses_up(moves[next_move], command) { next_move += 1 }
 
     if moves.get(next_move) is some(movement)
         and answers(movement, command, limits)

@@ -73,48 +73,50 @@ fn summarize(
   }
 }
 
+// A reclosing sequence begins with a trip, which is an opening with no command. It also begins with
+// doubt or first status lines that leave the breaker open, if it's then closed in time to be an
+// automatic attempt, since they may have hidden the trip. That sequence's outcome is `unknown`,
+// because `sequence_outcome` gives a verdict only if every movement in it is an operation.
+fn begins_sequence(first: Movement, next: Movement?, limits: Limits) -> Bool {
+  if first.position != :open or first.command is not none { return false }
+  if first.kind == :opening { return true }
+
+  attempt = next else return false
+  attempt.position == :closed and carries_on_sequence(first, attempt, limits)
+}
+
 // The last moment at which another movement would carry on the reclosing sequence that this one
 // is in. It's none if nothing can.
 fn deadline_after(movement: Movement, limits: Limits) -> Moment? {
   match movement.position {
     :open => movement.end + limits.reclose_wait
     :closed if movement.kind == :closing => movement.end + limits.reclaim
-    // Time in doubt counts toward the reclaim, or a long outage would swallow the next fault.
+    // Time in doubt counts toward the reclaim, or a link that was lost for long would swallow the
+    // next fault.
     :closed => movement.start() + limits.reclaim
     :moving | :unknown => none
   }
 }
 
-// Says whether `next` may be an automatic attempt, whether or not it or a trip before it was seen.
-fn may_be_attempt(before: Movement, next: Movement, limits: Limits) -> Bool {
-  (before.position, next.position) == (:open, :closed)
-    and next.command is none
-    and next.start() <= before.end + limits.reclose_wait
+fn carries_on_sequence(last: Movement, next: Movement, limits: Limits) -> Bool {
+  next.command is none
+    and deadline_after(last, limits) is some(deadline)
+    and next.start() <= deadline
 }
 
-// First status lines are leftovers, so they aren't among `moves`. Returns where the movement after
-// them is, if that may be an attempt.
-fn attempt_after_status(movements: [Movement], moves: [Movement], limits: Limits) -> Int? {
-  status = try movements.first_where(movement => movement.kind == :first_status)
-  at = try moves.find_where(movement => movement.start() > status.end)
-  if may_be_attempt(status, moves[at], limits) { at } else { none }
-}
+// How many of these movements, from the first on, are judged together.
+fn run_size(moves: [Movement], limits: Limits) -> Int {
+  require moves.size > 0
+  claim 1 <= result <= moves.size and is_sequence(moves[..result])
 
-// `began_earlier` says that the run's first movement may itself be an attempt.
-fn carries_on_sequence(
-  run: [Movement],
-  began_earlier: Bool,
-  next: Movement,
-  limits: Limits,
-) -> Bool {
-  require run.size > 0
+  if not begins_sequence(moves[0], moves.get(1), limits) { return 1 }
 
-  if run[0].command is not none or next.command is not none { return false }
+  var size = 1
+  while size < moves.size and carries_on_sequence(moves[size - 1], moves[size], limits) {
+    size += 1
+  }
 
-  // Doubt that's followed by an attempt may have hidden the trip.
-  may_be_trip = run[0].kind == :opening or may_be_attempt(run[0], run.get(1) else next, limits)
-  if not may_be_trip and not began_earlier { return false }
-  deadline_after(run[run.size - 1], limits) is some(deadline) and next.start() <= deadline
+  size
 }
 
 // The log goes on for that long after the movement, and the next one doesn't begin in that time.
@@ -143,6 +145,7 @@ fn sequence_outcome(run: [Movement], next: Movement?, limits: Limits, log_end: M
   }
 
   claim if result is :planned_open | :planned_close { ending.command is not none }
+  claim if run.size > 1 and not run[0].is_operation() { result == :unknown }
 
   last = run[run.size - 1]
   if run.size == 1 and last.kind == :unseen_change { return :unseen_change }
@@ -164,35 +167,53 @@ fn sequence_outcome(run: [Movement], next: Movement?, limits: Limits, log_end: M
   if run.any(movement => movement.kind == :closing) { :lockout } else { :no_reclose }
 }
 
+// First status lines are leftovers, even if they begin a sequence. So alone they make no episode.
 fn sequence_episode(
   breaker: Breaker,
   run: [Movement],
   next: Movement?,
   log_end: Moment,
+  edit leftovers: List<Leftover>,
   log: ProofOnly<List<Reading>>,
-) -> Episode {
+) -> Episode? {
   require run.size > 0
   proved require is_sequence(run) and are_followed_by(run, next, log, breaker.limits)
   proved require has_true_command(run[0], log, breaker.limits)
-  claim every n: Int { result.lines.count_of(n) == in_movements(run, n) }
-  claim result.breaker == breaker.name and is_true_to(result, log, breaker.limits, log_end)
-  claim if ends_in_doubt(run, log_end) { is_left_in_doubt(result, log_end) }
+  claim every n: Int {
+    (result?.lines.count_of(n) else 0) + in_leftovers(leftovers, n)
+      == in_movements(run, n) + in_leftovers(old leftovers, n)
+  }
+
+  claim if result is some(episode) {
+    episode.breaker == breaker.name and is_true_to(episode, log, breaker.limits, log_end)
+  }
+
+  claim if ends_in_doubt(run, log_end) {
+    result is some(episode) and is_left_in_doubt(episode, log_end)
+  }
 
   proof operations_alternate(run, log, breaker.limits)
-  summarize(breaker, run, sequence_outcome(run, next, breaker.limits, log_end), log)
+  outcome = sequence_outcome(run, next, breaker.limits, log_end)
+  if run[0].kind != :first_status { return summarize(breaker, run, outcome, log) }
+
+  set_aside(run[0].lines(), :first_status, edit leftovers)
+  if run.size > 1 { summarize(breaker, run[1..], outcome, log) } else { none }
 }
 
-// The movement at `early_attempt` may belong to a sequence that began before the breaker's lines.
 fn sequence_episodes(
   breaker: Breaker,
   moves: [Movement],
-  early_attempt: Int?,
   log_end: Moment,
+  edit leftovers: List<Leftover>,
   log: ProofOnly<List<Reading>>,
 ) -> List<Episode> {
   proved require follow_log(moves, log, breaker.limits)
   proved require every movement in moves { has_true_command(movement, log, breaker.limits) }
-  claim every n: Int { in_episodes(result, n) == in_movements(moves, n) }
+  claim every n: Int {
+    in_episodes(result, n) + in_leftovers(leftovers, n)
+      == in_movements(moves, n) + in_leftovers(old leftovers, n)
+  }
+
   claim every episode in result {
     episode.breaker == breaker.name and is_true_to(episode, log, breaker.limits, log_end)
   }
@@ -202,29 +223,18 @@ fn sequence_episodes(
   }
 
   var episodes = List<Episode>(), first = 0
-  for at in 0..moves.size {
-    invariant 0 <= first <= at and (at < moves.size or first == at)
-    invariant every n: Int { in_episodes(episodes, n) == in_movements(moves[..first], n) }
-
-    // Only a reclosing sequence grows beyond one movement.
-    invariant at == moves.size or early_attempt == first or is_sequence(moves[first..at + 1])
-
-    run = moves[first..at + 1]
-    next = moves.get(at + 1)
-    began_earlier = early_attempt == first
-    if next is some(movement)
-        and carries_on_sequence(run, began_earlier, movement, breaker.limits) {
-      continue
+  while first < moves.size {
+    invariant 0 <= first <= moves.size
+    invariant every n: Int {
+      in_episodes(episodes, n) + in_leftovers(leftovers, n)
+        == in_movements(moves[..first], n) + in_leftovers(old leftovers, n)
     }
 
-    episodes.push(
-      if began_earlier {
-        summarize(breaker, run, :unknown, log)
-      } else {
-        sequence_episode(breaker, run, next, log_end, log)
-      }
-    )
-    first = at + 1
+    end = first + run_size(moves[first..], breaker.limits)
+    found =
+      sequence_episode(breaker, moves[first..end], moves.get(end), log_end, edit leftovers, log)
+    if take found is some(episode) { episodes.push(episode) }
+    first = end
   }
 
   episodes
@@ -315,23 +325,17 @@ pub fn find_episodes(
   var flickers = List<Movement>(), moves = List<Movement>()
   for at, movement in movements {
     invariant every n: Int {
-      in_movements(flickers, n) + in_movements(moves, n) + in_leftovers(leftovers, n)
-        == in_movements(movements[..at], n) + in_leftovers(old leftovers, n)
+      in_movements(flickers, n) + in_movements(moves, n) == in_movements(movements[..at], n)
     }
 
     invariant if ends_in_doubt(movements[..at], log_end) { ends_in_doubt(moves, log_end) }
 
     invariant are_followed_by(moves, movements.get(at), log, breaker.limits)
 
-    match movement.kind {
-      :flicker => flickers.push(movement)
-      :first_status => set_aside(movement.lines(), :first_status, edit leftovers)
-      :opening | :closing | :unseen_change | :under_way | :unclear => moves.push(movement)
-    }
+    if movement.kind == :flicker { flickers.push(movement) } else { moves.push(movement) }
   }
 
   match_commands(edit moves, commands, breaker.limits, edit leftovers)
-  early_attempt = attempt_after_status(movements, moves, breaker.limits)
-  sequence_episodes(breaker, moves, early_attempt, log_end, log)
+  sequence_episodes(breaker, moves, log_end, edit leftovers, log)
     + chatter_episodes(breaker, flickers, log)
 }
