@@ -4,7 +4,8 @@ import ./commands { given_commands }
 import ./episodes { Episode, find_episodes, in_episodes }
 import ./event_log
 import ./leftovers { Leftover, in_leftovers }
-import ./movements { Movement, find_movements, follow_log, span_log }
+import ./movements { Movement, find_movements }
+import ./movement_rules { follow_log, span_log }
 import ./outages { BreakerOutages, find_outages }
 import ./readings { Reading, drop_repeats, in_readings }
 import ./rules {

@@ -4,10 +4,8 @@ part proofs/episodes
 import ./breakers { Breaker, Limits, Role }
 import ./commands { match_commands, was_ordered }
 import ./leftovers { Leftover, in_leftovers, set_aside }
-import ./movements {
-  Kind, Movement, Position, ends_in_doubt, follow_log, in_movements, is_borne_out, leads_to,
-  lines_of,
-}
+import ./movements { Kind, Movement, Position, in_movements, lines_of }
+import ./movement_rules { ends_in_doubt, follow_log, is_borne_out, leads_to }
 import ./readings { Reading, in_readings }
 import ./rules {
   has_lines_for_counts, is_left_in_doubt, is_true_to, seen_changes, starts_with_change,

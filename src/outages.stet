@@ -3,7 +3,8 @@ part proofs/outages
 
 import ./breakers { Breaker, Limits }
 import ./episodes { Episode }
-import ./movements { Movement, Position, follow_log, is_before, needs_closed, span_log, start_at }
+import ./movements { Movement, Position }
+import ./movement_rules { follow_log, is_before, needs_closed, span_log, start_at }
 import ./readings { Reading }
 import ./rules {
   are_apart, has_true_outages, is_in_outage, is_true_outage, is_true_to, opens_on_command,
@@ -136,6 +137,8 @@ pub fn find_outages(
       is_true_so_far(ongoing, movements, at, log, limits, log_end)
     }
 
+    // A movement that begins exactly `reclaim` after the closing keeps the outage going. So the
+    // quiet lasts only until the moment before it, and times are counted in microseconds.
     if current is some(ongoing) and ongoing.has_ended(movement.start() - 1us, reclaim) {
       outages.push(ongoing.outage(true, log_end, limit))
       current = none
