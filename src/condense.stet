@@ -12,7 +12,7 @@ import ./rules {
   by_time, has_true_outages, is_left_in_doubt, is_true_to, latest_time, readings_for,
 }
 import ./timeline {
-  contact_lines, contact_lines_keep_levels, contact_lines_keep_order, contacts_agree, is_news_in,
+  contact_lines, contact_lines_keep_levels, contact_lines_keep_order, contacts_agree,
 }
 
 pub data Condensed {
@@ -151,9 +151,6 @@ fn follow_breaker(
   proof contact_lines_keep_levels(news, :a)
   proof contact_lines_keep_levels(news, :b)
   movements = find_movements(changes, breaker.limits, log_end, proof_only(in_order))
-
-  // Without this, the proof that each command is news needs a long search.
-  prove every reading in command_lines { is_news_in(in_order, reading) }
   commands = given_commands(command_lines, in_order, edit leftovers)
   episodes =
     find_episodes(breaker, movements, commands, log_end, edit leftovers, proof_only(in_order))

@@ -10,7 +10,7 @@ import ./readings { Reading, in_readings }
 import ./rules {
   has_lines_for_counts, is_left_in_doubt, is_true_to, seen_changes, starts_with_change,
 }
-import ./timeline { gives_command, is_news_in }
+import ./timeline { gives_command }
 
 pub type Outcome =
   | reclosed     // It opened, closed by itself and stayed closed.
@@ -301,10 +301,7 @@ pub fn find_episodes(
 ) -> List<Episode> {
   proved require follow_log(movements, log, breaker.limits)
   proved require every movement in movements { movement.command is none }
-  proved require every command in commands {
-    is_news_in(log, command) and gives_command(log, command)
-  }
-
+  proved require every command in commands { gives_command(log, command) }
   claim every n: Int {
     in_episodes(result, n) + in_leftovers(leftovers, n)
       == in_movements(movements, n) + in_readings(commands, n) + in_leftovers(old leftovers, n)

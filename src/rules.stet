@@ -102,9 +102,8 @@ pub spec fn answers_command(
   log: [Reading],
   limits: Limits,
 ) -> Bool {
-  episode.end - episode.start <= limits.travel and any at, reading in log {
+  episode.end - episode.start <= limits.travel and any reading in log {
     reading.role == command
-      and is_news_at(log, at)
       and gives_command(log, reading)
       and 0s <= episode.start - reading.time <= limits.command_wait
       and episode.lines.has(reading.line)
@@ -161,9 +160,8 @@ pub spec fn is_left_in_doubt(episode: Episode, log_end: Moment) -> Bool {
 
 // The breaker left the closed position at that time, just after a command to open.
 pub spec fn opens_on_command(log: [Reading], time: Moment, limits: Limits) -> Bool {
-  was_until(log, :closed, time) and any at, reading in log {
+  was_until(log, :closed, time) and any reading in log {
     reading.role == :open_command
-      and is_news_at(log, at)
       and gives_command(log, reading)
       and 0s <= time - reading.time <= limits.command_wait
   }

@@ -140,6 +140,11 @@ pub spec fn gives_command(log: [Reading], reading: Reading) -> Bool {
   }
 }
 
+// So no claim about a command has to say as well that it's news.
+pub proof fn commands_are_news(log: [Reading], reading: Reading) {
+  claim if gives_command(log, reading) { is_news_in(log, reading) }
+}
+
 // `changes` are the log's lines for the a and b contacts, less only those that say nothing new.
 pub spec fn are_changes_of(changes: [Reading], log: [Reading]) -> Bool {
   in_time_order(changes)

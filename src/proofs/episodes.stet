@@ -93,9 +93,7 @@ proof fn operations_alternate(run: [Movement], log: [Reading], limits: Limits) {
 
 spec fn has_true_command(movement: Movement, log: [Reading], limits: Limits) -> Bool {
   command = movement.command else return true
-  was_ordered(movement, command, limits)
-    and is_news_in(log, command)
-    and gives_command(log, command)
+  was_ordered(movement, command, limits) and gives_command(log, command)
 }
 
 proof fn first_lines_are_listed(run: [Movement], lines: [Int]) {
