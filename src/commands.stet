@@ -1,9 +1,61 @@
-// Matches an operator's commands with the operations that they asked for.
+// Finds an operator's commands, and matches them with the operations that they asked for.
 import ./breakers { Limits, Role }
 import ./leftovers { Leftover, in_leftovers }
 import ./movements { Kind, Movement, in_movements }
 import ./readings { Reading, in_readings }
-import ./timeline { gives_command, may_be_on }
+import ./timeline { command_lines, gives_command, may_be_on }
+
+// A command is a good line that turns its contact on, when that wasn't already `held_on`. A status
+// line may show the contact on, but it doesn't say when the command was given.
+fn is_command(reading: Reading, held_on: Set<Role>) -> Bool {
+  reading.is_on and reading.quality == :good and not held_on.has(reading.role)
+}
+
+// Returns the commands among a breaker's readings, and sets aside their contacts' other lines.
+pub fn find_commands(
+  log: [Reading],
+  is_repeat: [Bool],
+  edit leftovers: List<Leftover>,
+) -> List<Reading> {
+  require is_repeat.size == log.size
+  claim every n: Int {
+    in_readings(result, n) + in_leftovers(leftovers, n)
+      == in_readings(command_lines(log), n) + in_leftovers(old leftovers, n)
+  }
+
+  claim every command in result { gives_command(log, command) }
+
+  var commands = List<Reading>(), held_on = Set<Role>()
+  for at, reading in log {
+    invariant every n: Int {
+      in_readings(commands, n) + in_leftovers(leftovers, n)
+        == in_readings(command_lines(log[..at]), n) + in_leftovers(old leftovers, n)
+    }
+
+    invariant every role in [Role.open_command, :close_command] {
+      held_on.has(role) == may_be_on(log[..at], role)
+    }
+
+    if reading.role is :a | :b { continue }
+    if is_repeat[at] {
+      leftovers.push(Leftover { line: reading.line, reason: :repeat })
+    } else if is_command(reading, held_on) {
+      commands.push(reading)
+    } else {
+      leftovers.push(Leftover { line: reading.line, reason: :idle_command })
+    }
+
+    // A bad line can show the contact on but never off, so that no repeat after a reconnection is a
+    // command. That goes for a bad line after another too, though it's listed as a repeat.
+    if reading.is_on {
+      held_on.add(reading.role)
+    } else if reading.quality != :bad {
+      _ = held_on.swap_remove(reading.role)
+    }
+  }
+
+  commands
+}
 
 table asks_for(role: Role, kind: Kind) -> Bool {
   :open_command  | :opening => true
@@ -11,59 +63,10 @@ table asks_for(role: Role, kind: Kind) -> Bool {
   _              | _        => false
 }
 
-// A status line may show a command's contact on, but it doesn't say when the command was given.
-fn is_command(reading: Reading) -> Bool { reading.is_on and reading.quality == :good }
-
 fn answers(movement: Movement, command: Reading, limits: Limits) -> Bool {
   movement.command is none
     and asks_for(command.role, movement.kind)
     and 0s <= movement.start() - command.time <= limits.command_wait
-}
-
-// The lines that turn a command's contact on. A bad line can show the contact on but never off, so
-// that no repeat after a reconnection is among them.
-fn turning_on(log: [Reading]) -> Set<Reading> {
-  claim every reading in result { gives_command(log, reading) }
-
-  var found = Set<Reading>(), held_on = Map<Role, Bool>()
-  for at, reading in log {
-    invariant every role in [Role.open_command, :close_command] {
-      (held_on.get(role) == true) == may_be_on(log[..at], role)
-    }
-
-    if reading.role is :a | :b { continue }
-    if is_command(reading) and held_on.get(reading.role) != true { found.add(reading) }
-    if reading.is_on or reading.quality != :bad { held_on[reading.role] = reading.is_on }
-  }
-
-  found
-}
-
-// Returns those of the command contacts' `news` that give a command. `log` is all of the breaker's
-// readings, since a bad line after another isn't news even if it shows the contact on.
-pub fn given_commands(
-  news: [Reading],
-  log: [Reading],
-  edit leftovers: List<Leftover>,
-) -> List<Reading> {
-  claim every n: Int {
-    in_readings(result, n) + in_leftovers(leftovers, n)
-      == in_readings(news, n) + in_leftovers(old leftovers, n)
-  }
-
-  claim every command in result { news.has(command) and gives_command(log, command) }
-
-  fresh = turning_on(log)
-  var commands = List<Reading>()
-  for reading in news {
-    if fresh.has(reading) {
-      commands.push(reading)
-    } else {
-      leftovers.push(Leftover { line: reading.line, reason: :idle_command })
-    }
-  }
-
-  commands
 }
 
 pub spec fn was_ordered(movement: Movement, command: Reading, limits: Limits) -> Bool {

@@ -1,19 +1,17 @@
 // Turns a whole log into episodes, leftovers and outages.
 import ./breakers { Breaker, Table }
-import ./commands { given_commands }
+import ./commands { find_commands }
 import ./episodes { Episode, find_episodes, in_episodes }
 import ./event_log
 import ./leftovers { Leftover, in_leftovers }
 import ./movements { Movement, find_movements }
 import ./movement_rules { follow_log, span_log }
 import ./outages { BreakerOutages, find_outages }
-import ./readings { Reading, drop_repeats, in_readings }
+import ./readings { Reading, find_changes, find_repeats, in_readings }
 import ./rules {
   by_time, has_true_outages, is_left_in_doubt, is_true_to, latest_time, readings_for,
 }
-import ./timeline {
-  contact_lines, contact_lines_keep_levels, contact_lines_keep_order, contacts_agree,
-}
+import ./timeline { contacts_agree }
 
 pub data Condensed {
   episodes: List<Episode>,                 // in order of their start
@@ -131,27 +129,11 @@ fn follow_breaker(
   // Lines that were held up arrive late. The sort is stable, so ties keep the log's order.
   in_order = readings.sorted_by(reading => reading.time)
   prove in_order == by_time(readings)
-  news = drop_repeats(in_order, edit leftovers)
+  is_repeat = find_repeats(in_order)
+  changes = find_changes(in_order, is_repeat, edit leftovers)
+  commands = find_commands(in_order, is_repeat, edit leftovers)
 
-  var changes = List<Reading>(), command_lines = List<Reading>()
-  for at, reading in news {
-    invariant every n: Int {
-      in_readings(changes, n) + in_readings(command_lines, n) == in_readings(news[..at], n)
-    }
-
-    invariant changes == contact_lines(news[..at])
-
-    match reading.role {
-      :a | :b => changes.push(reading)
-      :open_command | :close_command => command_lines.push(reading)
-    }
-  }
-
-  proof contact_lines_keep_order(news)
-  proof contact_lines_keep_levels(news, :a)
-  proof contact_lines_keep_levels(news, :b)
   movements = find_movements(changes, breaker.limits, log_end, proof_only(in_order))
-  commands = given_commands(command_lines, in_order, edit leftovers)
   episodes =
     find_episodes(breaker, movements, commands, log_end, edit leftovers, proof_only(in_order))
   History { movements, episodes }

@@ -5,7 +5,8 @@ import ./breakers { Role }
 import ./event_log { Quality }
 import ./leftovers { Leftover, in_leftovers }
 import ./timeline {
-  in_time_order, is_news_at, is_news_in, last_level, level_at, level_at_first, level_by,
+  are_changes_of, contact_lines, contact_lines_keep_levels, contact_lines_keep_order, in_time_order,
+  is_heard_by, is_news_at, is_news_in, is_news_of, last_level, level_at, level_at_first, level_by,
   level_by_prefix, stated_level,
 }
 
@@ -49,26 +50,23 @@ fn final_levels(readings: [Reading]) -> List<Level> {
   levels
 }
 
-// Returns the readings that change what's known of their contact.
-pub fn drop_repeats(readings: [Reading], edit leftovers: List<Leftover>) -> List<Reading> {
+// The readings that `is_repeat` doesn't mark, as far as it goes.
+pub spec fn without_repeats(readings: [Reading], is_repeat: [Bool]) -> [Reading] {
+  decreases is_repeat.size
+
+  at = is_repeat.size - 1
+  reading = readings.get(at) else return []
+  earlier = without_repeats(readings, is_repeat[..at])
+  if is_repeat[at] { earlier } else { earlier + [reading] }
+}
+
+// Says of each reading whether it's a repeat, which doesn't change what's known of its contact.
+pub fn find_repeats(readings: [Reading]) -> List<Bool> {
   proved require in_time_order(readings)
-  claim every n: Int {
-    in_readings(result, n) + in_leftovers(leftovers, n)
-      == in_readings(readings, n) + in_leftovers(old leftovers, n)
-  }
+  claim result.size == readings.size
+  claim is_news_of(without_repeats(readings, result), readings)
 
-  // No change of a contact is lost, and no repeat is kept.
-  claim every role: Role {
-    every time: Moment {
-      level_at(result, role, time) == level_at(readings, role, time)
-        and level_by(result, role, time) == level_by(readings, role, time)
-    }
-  }
-
-  claim every change in result { is_news_in(readings, change) }
-  claim in_time_order(result) and every i in 0..result.size { is_news_at(result, i) }
-
-  var changes = List<Reading>(), known = Map<Role, Level>()
+  var is_repeat = List<Bool>(), known = Map<Role, Level>()
 
   // A replayed line sorts beside its original. Comparing it with the known level isn't enough,
   // since the contact may have gone on and off again within that millisecond. But a line that takes
@@ -76,33 +74,70 @@ pub fn drop_repeats(readings: [Reading], edit leftovers: List<Leftover>) -> List
   var said_at = Map<(Role, Level), Moment>()
   ends_at = final_levels(readings)
 
+  spec var news = List<Reading>()
   for at, reading in readings {
-    invariant every n: Int {
-      in_readings(changes, n) + in_leftovers(leftovers, n)
-        == in_readings(readings[..at], n) + in_leftovers(old leftovers, n)
-    }
-
-    invariant are_news_before(changes, readings, at)
-    invariant every contact: Role { known.get(contact) == last_level(changes, contact) }
-    invariant every contact: Role { keeps_up(changes, readings, at, contact) }
+    invariant is_repeat.size == at and news == without_repeats(readings, is_repeat)
+    invariant are_news_before(news, readings, at)
+    invariant every contact: Role { known.get(contact) == last_level(news, contact) }
+    invariant every contact: Role { keeps_up(news, readings, at, contact) }
     invariant every contact: Role {
       is_remembered(known.get(contact), said_at, readings, at, contact)
     }
 
-    proof next_reading(changes, readings, at)
+    proof next_reading(news, readings, at)
 
     (role, level) = (reading.role, reading.level())
     is_copy = said_at.get((role, level)) == reading.time and level != ends_at[at]
     if known.get(role) == level or is_copy {
-      leftovers.push(Leftover { line: reading.line, reason: :repeat })
+      is_repeat.push(true)
     } else {
       prove is_news_at(readings, at)
       known[role] = level
-      changes.push(reading)
+      is_repeat.push(false)
+      spec news = news + [reading]
     }
 
     said_at[(role, level)] = reading.time
   }
 
+  is_repeat
+}
+
+// Returns the lines of the a and b contacts that are news, and sets their repeats aside.
+pub fn find_changes(
+  log: [Reading],
+  is_repeat: [Bool],
+  edit leftovers: List<Leftover>,
+) -> List<Reading> {
+  proved require is_repeat.size == log.size and is_news_of(without_repeats(log, is_repeat), log)
+  claim every n: Int {
+    in_readings(result, n) + in_leftovers(leftovers, n)
+      == in_readings(contact_lines(log), n) + in_leftovers(old leftovers, n)
+  }
+
+  claim are_changes_of(result, log)
+  claim every time: Moment { is_heard_by(log, time) == is_heard_by(result, time) }
+
+  var changes = List<Reading>()
+  for at, reading in log {
+    invariant every n: Int {
+      in_readings(changes, n) + in_leftovers(leftovers, n)
+        == in_readings(contact_lines(log[..at]), n) + in_leftovers(old leftovers, n)
+    }
+
+    invariant changes == contact_lines(without_repeats(log, is_repeat[..at]))
+
+    if reading.role is :open_command | :close_command { continue }
+    if is_repeat[at] {
+      leftovers.push(Leftover { line: reading.line, reason: :repeat })
+    } else {
+      changes.push(reading)
+    }
+  }
+
+  spec news = without_repeats(log, is_repeat)
+  proof contact_lines_keep_order(news)
+  proof contact_lines_keep_levels(news, :a)
+  proof contact_lines_keep_levels(news, :b)
   changes
 }

@@ -2,7 +2,8 @@ import ./fixtures { readings_of }
 
 fn repeated_lines(script: Str) -> List<Int> {
   var leftovers = List<Leftover>()
-  _ = drop_repeats(readings_of(script), edit leftovers)
+  readings = readings_of(script)
+  _ = find_changes(readings, find_repeats(readings), edit leftovers)
   leftovers.map(leftover => leftover.line)
 }
 

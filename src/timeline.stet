@@ -125,6 +125,19 @@ pub spec fn is_news_in(log: [Reading], reading: Reading) -> Bool {
   any at in 0..log.size { log[at] == reading and is_news_at(log, at) }
 }
 
+// `news` loses no change of a contact in the log, and keeps no repeat.
+pub spec fn is_news_of(news: [Reading], log: [Reading]) -> Bool {
+  in_time_order(news)
+    and (every reading in news { is_news_in(log, reading) })
+    and (every at in 0..news.size { is_news_at(news, at) })
+    and every role: Role {
+      every time: Moment {
+        level_at(news, role, time) == level_at(log, role, time)
+          and level_by(news, role, time) == level_by(log, role, time)
+      }
+    }
+}
+
 // A line of any quality has shown the contact on, and no line that isn't bad has shown it off
 // since.
 pub spec fn may_be_on(log: [Reading], role: Role) -> Bool {
@@ -158,4 +171,8 @@ pub spec fn are_changes_of(changes: [Reading], log: [Reading]) -> Bool {
 
 pub spec fn contact_lines(log: [Reading]) -> [Reading] {
   log.filter(reading => reading.role is :a | :b)
+}
+
+pub spec fn command_lines(log: [Reading]) -> [Reading] {
+  log.filter(reading => reading.role is :open_command | :close_command)
 }

@@ -38,7 +38,7 @@ spec fn is_overruled(readings: [Reading], at: Int, role: Role, level: Level, tim
     and every i in at..readings.size { time <= readings[i].time }
 }
 
-// What the two maps of `drop_repeats` hold for a contact, after the readings before `at`.
+// What the two maps of `find_repeats` hold for a contact, after the readings before `at`.
 spec fn is_remembered(
   known: Level?,
   said_at: Map<(Role, Level), Moment>,
