@@ -69,10 +69,16 @@ fn answers(movement: Movement, command: Reading, limits: Limits) -> Bool {
     and 0s <= movement.start() - command.time <= limits.command_wait
 }
 
-pub spec fn was_ordered(movement: Movement, command: Reading, limits: Limits) -> Bool {
+spec fn was_ordered(movement: Movement, command: Reading, limits: Limits) -> Bool {
   (movement.kind, command.role) is (:opening, :open_command) | (:closing, :close_command)
     and command.time <= movement.start()
     and movement.start() - command.time <= limits.command_wait
+}
+
+// If the movement has a command, the log gave it, for that direction and just before.
+pub spec fn has_true_command(movement: Movement, log: [Reading], limits: Limits) -> Bool {
+  command = movement.command else return true
+  was_ordered(movement, command, limits) and gives_command(log, command)
 }
 
 // The breaker did nothing in a flicker, or in first status lines, so a command waits through them.

@@ -1,6 +1,6 @@
 // Turns a whole log into episodes, leftovers and outages.
 import ./breakers { Breaker, Table }
-import ./commands { find_commands }
+import ./commands { find_commands, has_true_command, match_commands }
 import ./episodes { Episode, find_episodes, in_episodes }
 import ./event_log
 import ./leftovers { Leftover, in_leftovers }
@@ -125,6 +125,9 @@ fn follow_breaker(
 
   claim follow_log(result.movements, by_time(readings), breaker.limits)
   claim span_log(result.movements, by_time(readings), breaker.limits, log_end)
+  claim every movement in result.movements {
+    has_true_command(movement, by_time(readings), breaker.limits)
+  }
 
   // Lines that were held up arrive late. The sort is stable, so ties keep the log's order.
   in_order = readings.sorted_by(reading => reading.time)
@@ -133,9 +136,9 @@ fn follow_breaker(
   changes = find_changes(in_order, is_repeat, edit leftovers)
   commands = find_commands(in_order, is_repeat, edit leftovers)
 
-  movements = find_movements(changes, breaker.limits, log_end, proof_only(in_order))
-  episodes =
-    find_episodes(breaker, movements, commands, log_end, edit leftovers, proof_only(in_order))
+  var movements = find_movements(changes, breaker.limits, log_end, proof_only(in_order))
+  match_commands(edit movements, commands, breaker.limits, edit leftovers)
+  episodes = find_episodes(breaker, movements, log_end, edit leftovers, proof_only(in_order))
   History { movements, episodes }
 }
 
@@ -211,14 +214,8 @@ pub fn condense(
       breaker = table.breakers[index]
       history = follow_breaker(breaker, readings, log_end, edit leftovers)
       if outage_limit is some(limit) {
-        breakers[index] = find_outages(
-          breaker,
-          history.movements,
-          history.episodes,
-          log_end,
-          limit,
-          proof_only(by_time(readings)),
-        )
+        breakers[index] =
+          find_outages(breaker, history.movements, log_end, limit, proof_only(by_time(readings)))
       }
 
       episodes.append(take history.episodes)

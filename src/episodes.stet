@@ -2,15 +2,14 @@
 part proofs/episodes
 
 import ./breakers { Breaker, Limits, Role }
-import ./commands { match_commands, was_ordered }
+import ./commands { has_true_command }
 import ./leftovers { Leftover, in_leftovers, set_aside }
 import ./movements { Kind, Movement, Position, in_movements, lines_of }
 import ./movement_rules { ends_in_doubt, follow_log, is_borne_out, leads_to }
-import ./readings { Reading, in_readings }
+import ./readings { Reading }
 import ./rules {
   has_lines_for_counts, is_left_in_doubt, is_true_to, seen_changes, starts_with_change,
 }
-import ./timeline { gives_command }
 
 pub type Outcome =
   | reclosed     // It opened, closed by itself and stayed closed.
@@ -154,7 +153,7 @@ fn sequence_outcome(run: [Movement], next: Movement?, limits: Limits, log_end: M
 
   deadline = deadline_after(last, limits) else panic("an operation leaves the breaker at rest")
   is_open = last.kind == :opening
-  if last.command is not none {
+  if last.is_planned() {
     return if is_open { :planned_open } else { :planned_close }
   }
 
@@ -294,17 +293,15 @@ fn chatter_episodes(
 pub fn find_episodes(
   breaker: Breaker,
   movements: [Movement],
-  commands: [Reading],
   log_end: Moment,
   edit leftovers: List<Leftover>,
   log: ProofOnly<List<Reading>>,
 ) -> List<Episode> {
   proved require follow_log(movements, log, breaker.limits)
-  proved require every movement in movements { movement.command is none }
-  proved require every command in commands { gives_command(log, command) }
+  proved require every movement in movements { has_true_command(movement, log, breaker.limits) }
   claim every n: Int {
     in_episodes(result, n) + in_leftovers(leftovers, n)
-      == in_movements(movements, n) + in_readings(commands, n) + in_leftovers(old leftovers, n)
+      == in_movements(movements, n) + in_leftovers(old leftovers, n)
   }
 
   claim every episode in result {
@@ -330,7 +327,6 @@ pub fn find_episodes(
     if movement.kind == :flicker { flickers.push(movement) } else { moves.push(movement) }
   }
 
-  match_commands(edit moves, commands, breaker.limits, edit leftovers)
   sequence_episodes(breaker, moves, log_end, edit leftovers, log)
     + chatter_episodes(breaker, flickers, log)
 }

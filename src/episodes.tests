@@ -10,7 +10,7 @@ fn episodes_of(script: Str, end_ms: Int) -> List<Episode> {
   var leftovers = List<Leftover>()
   readings = readings_of(script)
   movements = find_movements(readings, breaker.limits, at(end_ms), proof_only(readings))
-  find_episodes(breaker, movements, [], at(end_ms), edit leftovers, proof_only(readings))
+  find_episodes(breaker, movements, at(end_ms), edit leftovers, proof_only(readings))
 }
 
 fn outcomes(script: Str, end_ms: Int = 1_000_000) -> List<Outcome> {

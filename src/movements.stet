@@ -136,7 +136,7 @@ pub type Movement {
   pub readonly was_open: Bool,      // before its first change
   pub readonly position: Position,  // at its end
   pub readonly is_slow: Bool,       // whether it took longer than the travel time
-  pub command: Reading? = none,     // the operator's command that it answers
+  pub command: Reading? = none,     // the command that it answers, which `match_commands` sets
 }
   // No status line or bad line is part of an operation, and one contact can't make one alone.
   claim if @kind is :opening | :closing {
@@ -156,6 +156,9 @@ fn Movement.of(take span: Span, limits: Limits) -> Movement {
 pub fn Movement.start(self) -> Moment { @changes[0].time }
 
 pub fn Movement.is_operation(self) -> Bool { @kind is :opening | :closing }
+
+// Says whether it's planned switching, both as an episode and as the start of an outage.
+pub fn Movement.is_planned(self) -> Bool { @command is not none and not @is_slow }
 
 pub spec fn Movement.is_same_motion(self, other: Movement) -> Bool {
   (@changes, @end, @kind, @was_open, @position, @is_slow)

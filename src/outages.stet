@@ -2,13 +2,11 @@
 part proofs/outages
 
 import ./breakers { Breaker, Limits }
-import ./episodes { Episode }
+import ./commands { has_true_command }
 import ./movements { Movement, Position }
 import ./movement_rules { follow_log, is_before, needs_closed, span_log, start_at }
 import ./readings { Reading }
-import ./rules {
-  are_apart, has_true_outages, is_in_outage, is_true_outage, is_true_to, opens_on_command,
-}
+import ./rules { are_apart, has_true_outages, is_in_outage, is_true_outage, opens_on_command }
 import ./timeline { is_heard_by, is_position_at, is_settled_open, stays_at, was_until }
 
 pub type OutageKind =
@@ -62,10 +60,9 @@ data Ongoing {
   openings: Int = 0,
 }
 
-// `planned` has the start of each of the breaker's planned_open episodes.
-fn onset_of(movement: Movement, planned: Set<Moment>) -> Onset {
+fn onset_of(movement: Movement) -> Onset {
   if movement.kind != :opening { return :no_opening }
-  if planned.has(movement.start()) { :planned_open } else { :other_opening }
+  if movement.is_planned() { :planned_open } else { :other_opening }
 }
 
 fn Ongoing.doubt_from(self, movement: Movement) -> Duration {
@@ -101,29 +98,21 @@ fn Ongoing.outage(self, has_ended: Bool, log_end: Moment, limit: Duration) -> Ou
   Outage { start: @start, until, has_ended, kind, doubt: @doubt, openings: @openings }
 }
 
-// `movements` and `episodes` are all of the breaker's. A momentary outage lasts at most `limit`.
-// `log` is all of its readings, which the claims judge the outages by.
+// `movements` are all of the breaker's, with their commands. A momentary outage lasts at most
+// `limit`. `log` is all of its readings, which the claims judge the outages by.
 pub fn find_outages(
   breaker: Breaker,
   movements: [Movement],
-  episodes: [Episode],
   log_end: Moment,
   limit: Duration,
   log: ProofOnly<List<Reading>>,
 ) -> BreakerOutages {
   spec limits = breaker.limits
   proved require follow_log(movements, log, limits) and span_log(movements, log, limits, log_end)
-  proved require every episode in episodes { is_true_to(episode, log, limits, log_end) }
+  proved require every movement in movements { has_true_command(movement, log, limits) }
   claim result.name == breaker.name and has_true_outages(result, log, limits, log_end, limit)
 
   reclaim = breaker.limits.reclaim
-  var planned = Set<Moment>()
-  for episode in episodes {
-    invariant every start in planned { opens_on_command(log, start, limits) }
-
-    if episode.outcome == :planned_open { planned.add(episode.start) }
-  }
-
   var outages = List<Outage>(), current: Ongoing? = none
   for at, movement in movements {
     invariant every outage in outages {
@@ -148,7 +137,7 @@ pub fn find_outages(
     // show that it was open beforehand, even if they're a flicker's.
     if current is none and (movement.was_open or movement.position == :open) {
       start = movement.start()
-      current = Ongoing { start, onset: onset_of(movement, planned), moved_until: start }
+      current = Ongoing { start, onset: onset_of(movement), moved_until: start }
     }
 
     if movement.kind == :flicker { continue }

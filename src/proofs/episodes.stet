@@ -91,11 +91,6 @@ proof fn operations_alternate(run: [Movement], log: [Reading], limits: Limits) {
   if run.size > 1 { operations_alternate(run[..run.size - 1], log, limits) }
 }
 
-spec fn has_true_command(movement: Movement, log: [Reading], limits: Limits) -> Bool {
-  command = movement.command else return true
-  was_ordered(movement, command, limits) and gives_command(log, command)
-}
-
 proof fn first_lines_are_listed(run: [Movement], lines: [Int]) {
   require run.size > 0, is_permutation(lines, all_lines(run))
   claim lines.has(run[0].changes[0].line)
