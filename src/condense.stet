@@ -9,7 +9,8 @@ import ./movement_rules { follow_log, span_log }
 import ./outages { BreakerOutages, find_outages }
 import ./readings { Reading, find_changes, find_repeats, in_readings }
 import ./rules {
-  by_time, has_true_outages, is_left_in_doubt, is_true_to, latest_time, readings_for,
+  by_time, end_of_log, has_true_episodes, has_true_rows, is_left_in_doubt, is_true_to, latest_time,
+  lists_each_line_once, readings_for, shows_contacts_that_agree,
 }
 import ./timeline { contacts_agree }
 
@@ -150,54 +151,13 @@ pub fn condense(
   until: Moment?,
   outage_limit: Duration? = none,
 ) -> Condensed {
-  // Every line of the log is listed exactly once, and no other number is listed.
-  claim every n: Int {
-    in_episodes(result.episodes, n) + in_leftovers(result.leftovers, n) == Int(1 <= n <= lines.size)
-  }
-
-  claim result.log_end == (until else latest_time(lines))
-
-  // Each episode is true to its own breaker's lines.
-  claim every episode in result.episodes {
-    any index, breaker in table.breakers {
-      episode.breaker == breaker.name
-        and (until else latest_time(lines)) is some(end)
-        and is_true_to(
-          episode,
-          by_time(readings_for(table, index, lines, lines.size, until)),
-          breaker.limits,
-          end,
-        )
-    }
-  }
-
-  // A breaker whose contacts agree when the log ends is reported as moving or unknown.
-  claim every index, breaker in table.breakers {
-    if (until else latest_time(lines)) is some(end)
-        and contacts_agree(by_time(readings_for(table, index, lines, lines.size, until)), end) {
-      any episode in result.episodes {
-        episode.breaker == breaker.name and is_left_in_doubt(episode, end)
-      }
-    }
-  }
-
-  // If outages are asked for, every breaker has a row, which is true to its own lines.
-  claim (result.breakers is none) == (outage_limit is none)
-  claim if result.breakers is some(rows) and outage_limit is some(limit) {
-    rows.size == table.breakers.size and every index, breaker in table.breakers {
-      rows[index].name == breaker.name
-        and if (until else latest_time(lines)) is some(end) {
-          has_true_outages(
-            rows[index],
-            by_time(readings_for(table, index, lines, lines.size, until)),
-            breaker.limits,
-            end,
-            limit,
-          )
-        } else {
-          rows[index].position == :unknown and rows[index].outages.is_empty()
-        }
-    }
+  claim lists_each_line_once(result, lines)
+  claim result.log_end == end_of_log(lines, until)
+  claim has_true_episodes(result, table, lines, until)
+  claim shows_contacts_that_agree(result, table, lines, until)
+  claim match outage_limit {
+    some(limit) => has_true_rows(result, table, lines, until, limit)
+    none => result.breakers is none
   }
 
   var episodes = List<Episode>(), leftovers = List<Leftover>()
@@ -209,6 +169,20 @@ pub fn condense(
       invariant every n: Int {
         in_episodes(episodes, n) + in_leftovers(leftovers, n)
           == log.by_breaker[..index].sum(done => in_readings(done, n)) + in_leftovers(unassigned, n)
+      }
+
+      // Without these two, the proof needs a long search.
+      invariant every episode in episodes {
+        any i, done in table.breakers {
+          episode.breaker == done.name
+            and is_true_to(episode, by_time(log.by_breaker[i]), done.limits, log_end)
+        }
+      }
+
+      invariant every i in 0..index {
+        not contacts_agree(by_time(log.by_breaker[i]), log_end) or any episode in episodes {
+          episode.breaker == table.breakers[i].name and is_left_in_doubt(episode, log_end)
+        }
       }
 
       breaker = table.breakers[index]

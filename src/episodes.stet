@@ -117,7 +117,12 @@ fn run_size(moves: [Movement], limits: Limits) -> Int {
 }
 
 // The log goes on for that long after the movement, and the next one doesn't begin in that time.
-spec fn is_held(movement: Movement, span: Duration, next: Movement?, log_end: Moment) -> Bool {
+spec fn is_undisturbed(
+  movement: Movement,
+  span: Duration,
+  next: Movement?,
+  log_end: Moment,
+) -> Bool {
   movement.end + span <= log_end
     and not (next is some(later) and later.start() <= movement.end + span)
 }
@@ -131,14 +136,14 @@ fn sequence_outcome(run: [Movement], next: Movement?, limits: Limits, log_end: M
     run[0].kind == :opening
       and ending.position == :closed
       and ending.command is none
-      and is_held(ending, limits.reclaim, next, log_end)
+      and is_undisturbed(ending, limits.reclaim, next, log_end)
   }
 
   claim if result == :lockout {
     run.any(movement => movement.kind == :closing)
       and ending.position == :open
       and ending.command is none
-      and is_held(ending, limits.reclose_wait, next, log_end)
+      and is_undisturbed(ending, limits.reclose_wait, next, log_end)
   }
 
   claim if result is :planned_open | :planned_close { ending.command is not none }

@@ -1,14 +1,84 @@
-// What each episode and each outage has to say about the log's lines. `condense` claims this of all
-// that it returns. Nothing here refers to how they're found.
+// What a report has to say about the log's lines. These are the terms of the claims on `condense`
+// and on a shift, with the main ones first. Nothing here refers to how a report is made.
 import ./breakers { Limits, Role, Table }
-import ./episodes { Episode }
+import ./condense { Condensed }
+import ./episodes { Episode, in_episodes }
 import ./event_log { parse_line }
+import ./leftovers { in_leftovers }
 import ./movements { Position }
 import ./outages { BreakerOutages, Outage }
 import ./readings { Reading }
 import ./timeline {
-  gives_command, is_heard_by, is_news_at, is_position_at, is_settled_open, stays, stays_at,
-  was_until,
+  contacts_agree, gives_command, is_heard_by, is_news_at, is_position_at, is_settled_open, stays,
+  stays_at, was_until,
+}
+
+// Every line of the log is listed exactly once, and no other number is listed.
+pub spec fn lists_each_line_once(report: Condensed, lines: [List<u8>]) -> Bool {
+  every n: Int {
+    in_episodes(report.episodes, n) + in_leftovers(report.leftovers, n) == Int(1 <= n <= lines.size)
+  }
+}
+
+// Each episode is true to its own breaker's lines.
+pub spec fn has_true_episodes(
+  report: Condensed,
+  table: Table,
+  lines: [List<u8>],
+  until: Moment?,
+) -> Bool {
+  end = end_of_log(lines, until) else return report.episodes.is_empty()
+  every episode in report.episodes {
+    any index, breaker in table.breakers {
+      episode.breaker == breaker.name
+        and is_true_to(episode, breaker_log(table, index, lines, until), breaker.limits, end)
+    }
+  }
+}
+
+// A breaker whose contacts agree when the log ends is reported as moving or unknown.
+pub spec fn shows_contacts_that_agree(
+  report: Condensed,
+  table: Table,
+  lines: [List<u8>],
+  until: Moment?,
+) -> Bool {
+  end = end_of_log(lines, until) else return true
+  every index, breaker in table.breakers {
+    if contacts_agree(breaker_log(table, index, lines, until), end) {
+      any episode in report.episodes {
+        episode.breaker == breaker.name and is_left_in_doubt(episode, end)
+      }
+    }
+  }
+}
+
+// Every breaker has a row of outages, which is true to its own lines.
+pub spec fn has_true_rows(
+  report: Condensed,
+  table: Table,
+  lines: [List<u8>],
+  until: Moment?,
+  limit: Duration,
+) -> Bool {
+  rows = report.breakers else return false
+  rows.size == table.breakers.size and every index, breaker in table.breakers {
+    (row, log) = (rows[index], breaker_log(table, index, lines, until))
+    row.name == breaker.name and match end_of_log(lines, until) {
+      some(end) => has_true_outages(row, log, breaker.limits, end, limit)
+      none => row.position == :unknown and row.outages.is_empty()
+    }
+  }
+}
+
+// When the log ends. It's none if that wasn't given and no line has a time.
+pub spec fn end_of_log(lines: [List<u8>], until: Moment?) -> Moment? {
+  until else latest_time(lines)
+}
+
+// What the lines say about the breaker at this index of the table, in order of time.
+pub spec fn breaker_log(table: Table, index: Int, lines: [List<u8>], until: Moment?) -> [Reading] {
+  by_time(readings_for(table, index, lines, lines.size, until))
 }
 
 // What the first `count` lines say about the breaker at this index of the table.

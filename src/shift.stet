@@ -8,8 +8,11 @@ import ./episodes { Episode, in_episodes }
 import ./event_log { parse_line }
 import ./leftovers { Leftover, in_leftovers }
 import ./outages { BreakerOutages, Outage }
-import ./rules { are_apart, by_time, is_in_outage, is_left_in_doubt, latest_time, readings_for }
-import ./timeline { contacts_agree, is_heard_by, is_settled_open }
+import ./rules {
+  are_apart, breaker_log, end_of_log, is_in_outage, is_left_in_doubt, lists_each_line_once,
+  shows_contacts_that_agree,
+}
+import ./timeline { is_heard_by, is_settled_open }
 
 // What the shift before left undecided. Each is known by its breaker and its start, which later
 // lines don't change.
@@ -195,18 +198,10 @@ pub fn condense_shift(
 
   // Whenever the shift starts, even after the log's end, it hides no breaker that's in doubt or
   // out.
+  claim shows_contacts_that_agree(result, table, lines, until)
   claim every index, breaker in table.breakers {
-    if (until else latest_time(lines)) is some(end)
-        and contacts_agree(by_time(readings_for(table, index, lines, lines.size, until)), end) {
-      any episode in result.episodes {
-        episode.breaker == breaker.name and is_left_in_doubt(episode, end)
-      }
-    }
-  }
-
-  claim every index, breaker in table.breakers {
-    log = by_time(readings_for(table, index, lines, lines.size, until))
-    if (until else latest_time(lines)) is some(end) and result.breakers is some(rows) {
+    log = breaker_log(table, index, lines, until)
+    if end_of_log(lines, until) is some(end) and result.breakers is some(rows) {
       are_apart(rows[index].outages) and every time: Moment {
         if min(from, end) <= time <= end
             and is_heard_by(log, time)

@@ -10,12 +10,6 @@ spec fn has_old_line(lines: [List<u8>], from: Moment) -> Bool {
   any n in 1..=lines.size { is_old_line(lines, n, from) }
 }
 
-spec fn lists_each_line_once(report: Condensed, lines: [List<u8>]) -> Bool {
-  every n: Int {
-    in_episodes(report.episodes, n) + in_leftovers(report.leftovers, n) == Int(1 <= n <= lines.size)
-  }
-}
-
 // `kept` is that episode, though it may list fewer lines.
 spec fn is_rest_of(kept: Episode, episode: Episode) -> Bool {
   Episode { ..kept, lines: episode.lines } == episode
