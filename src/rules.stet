@@ -71,6 +71,60 @@ pub spec fn has_true_rows(
   }
 }
 
+// In a shift's report, a breaker is in exactly one outage whenever it's settled open, from the
+// shift's start on or at the log's end.
+pub spec fn shows_open_breakers(
+  shift: Condensed,
+  table: Table,
+  lines: [List<u8>],
+  from: Moment,
+  until: Moment?,
+) -> Bool {
+  end = end_of_log(lines, until) else return true
+  rows = shift.breakers else return true
+  rows.size == table.breakers.size and every index, breaker in table.breakers {
+    log = breaker_log(table, index, lines, until)
+    are_apart(rows[index].outages) and every time: Moment {
+      if min(from, end) <= time <= end
+          and is_heard_by(log, time)
+          and is_settled_open(log, time, breaker.limits) {
+        is_in_outage(rows[index].outages, time)
+      }
+    }
+  }
+}
+
+// The shift has each episode that the `earlier` report left unfinished, as the `whole` one has it.
+pub spec fn hands_on_episodes(earlier: Condensed, whole: Condensed, shift: Condensed) -> Bool {
+  every undecided in earlier.episodes {
+    every episode in whole.episodes {
+      if undecided.outcome == :unfinished
+          and (undecided.breaker, undecided.start) == (episode.breaker, episode.start) {
+        any kept in shift.episodes { is_rest_of(kept, episode) }
+      }
+    }
+  }
+}
+
+// The same goes for each outage to which the `earlier` report gave no end.
+pub spec fn hands_on_outages(earlier: Condensed, whole: Condensed, shift: Condensed) -> Bool {
+  if earlier.breakers is some(before)
+      and whole.breakers is some(rows)
+      and shift.breakers is some(kept) {
+    before.size == rows.size == kept.size and every index, row in rows {
+      every undecided in before[index].outages {
+        every outage in row.outages {
+          if not undecided.has_ended and undecided.start == outage.start {
+            kept[index].outages.has(outage)
+          }
+        }
+      }
+    }
+  } else {
+    true
+  }
+}
+
 // When the log ends. It's none if that wasn't given and no line has a time.
 pub spec fn end_of_log(lines: [List<u8>], until: Moment?) -> Moment? {
   until else latest_time(lines)
@@ -298,5 +352,37 @@ pub spec fn has_true_outages(
       if time <= log_end and is_heard_by(log, time) and is_settled_open(log, time, limits) {
         is_in_outage(breaker.outages, time)
       }
+    }
+}
+
+// The line with this number can be read, and its time is before `from`.
+pub spec fn is_old_line(lines: [List<u8>], n: Int, from: Moment) -> Bool {
+  lines.get(n - 1) is some(text) and parse_line(text) is some(entry) and entry.time < from
+}
+
+pub spec fn has_old_line(lines: [List<u8>], from: Moment) -> Bool {
+  any n in 1..=lines.size { is_old_line(lines, n, from) }
+}
+
+// `kept` is that episode, though it may list fewer lines.
+pub spec fn is_rest_of(kept: Episode, episode: Episode) -> Bool {
+  Episode { ..kept, lines: episode.lines } == episode
+    and every line in kept.lines { episode.lines.has(line) }
+}
+
+// `kept` is that breaker's row, less just the outages that ended before `from` and aren't awaited.
+// Those that are awaited are given by their breaker and their start.
+pub spec fn has_later_outages(
+  kept: BreakerOutages,
+  row: BreakerOutages,
+  from: Moment,
+  awaited: Set<(Text, Moment)>,
+) -> Bool {
+  (kept.name, kept.position) == (row.name, row.position)
+    and (not are_apart(row.outages) or are_apart(kept.outages))
+    and every outage: Outage {
+      is_over =
+        outage.has_ended and outage.until < from and not awaited.has((row.name, outage.start))
+      kept.outages.has(outage) == (row.outages.has(outage) and not is_over)
     }
 }

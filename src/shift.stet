@@ -1,7 +1,5 @@
 // Cuts the report of a whole log down to one shift. The old lines can't just be skipped, as those
 // after `--until` are, since they say where each breaker was and what it was in the middle of.
-part proofs/shift
-
 import ./breakers { Table }
 import ./condense { Condensed, condense }
 import ./episodes { Episode, in_episodes }
@@ -9,10 +7,9 @@ import ./event_log { parse_line }
 import ./leftovers { Leftover, in_leftovers }
 import ./outages { BreakerOutages, Outage }
 import ./rules {
-  are_apart, breaker_log, end_of_log, is_in_outage, is_left_in_doubt, lists_each_line_once,
-  shows_contacts_that_agree,
+  hands_on_episodes, hands_on_outages, has_later_outages, has_old_line, is_left_in_doubt,
+  is_old_line, is_rest_of, lists_each_line_once, shows_contacts_that_agree, shows_open_breakers,
 }
-import ./timeline { is_heard_by, is_settled_open }
 
 // What the shift before left undecided. Each is known by its breaker and its start, which later
 // lines don't change.
@@ -29,7 +26,15 @@ fn Awaited.has_outage(self, breaker: Text, outage: Outage) -> Bool {
 // `earlier` is the report that ends at the handover. An episode's own times can't stand in for it,
 // since a flicker across the handover keeps a verdict awaited even after its wait has run out.
 fn awaited_after(earlier: Condensed) -> Awaited {
-  claim is_left_by(result, earlier)
+  claim every episode in earlier.episodes {
+    episode.outcome != :unfinished or result.has_episode(episode)
+  }
+
+  claim if earlier.breakers is some(rows) {
+    every row in rows {
+      every outage in row.outages { outage.has_ended or result.has_outage(row.name, outage) }
+    }
+  }
 
   var episodes = Set<(Text, Moment)>(), outages = Set<(Text, Moment)>()
   for episode in earlier.episodes {
@@ -171,7 +176,7 @@ fn cut_to_shift(
       and result.breakers is some(kept)
       and (old whole).breakers is some(rows) {
     kept.size == rows.size
-      and every index, row in rows { has_later_outages(kept[index], row, from, awaited) }
+      and every index, row in rows { has_later_outages(kept[index], row, from, awaited.outages) }
   }
 
   // A start at or before the earliest line changes nothing.
@@ -199,42 +204,13 @@ pub fn condense_shift(
   // Whenever the shift starts, even after the log's end, it hides no breaker that's in doubt or
   // out.
   claim shows_contacts_that_agree(result, table, lines, until)
-  claim every index, breaker in table.breakers {
-    log = breaker_log(table, index, lines, until)
-    if end_of_log(lines, until) is some(end) and result.breakers is some(rows) {
-      are_apart(rows[index].outages) and every time: Moment {
-        if min(from, end) <= time <= end
-            and is_heard_by(log, time)
-            and is_settled_open(log, time, breaker.limits) {
-          is_in_outage(rows[index].outages, time)
-        }
-      }
-    }
-  }
+  claim shows_open_breakers(result, table, lines, from, until)
 
   // What the shift before left undecided is printed, as the whole log decides it.
-  claim every undecided in condense(table, lines, from, outage_limit).episodes {
-    every episode in condense(table, lines, until, outage_limit).episodes {
-      if undecided.outcome == :unfinished
-          and (undecided.breaker, undecided.start) == (episode.breaker, episode.start) {
-        any kept in result.episodes { is_rest_of(kept, episode) }
-      }
-    }
-  }
-
-  claim if condense(table, lines, from, outage_limit).breakers is some(earlier)
-      and condense(table, lines, until, outage_limit).breakers is some(whole)
-      and result.breakers is some(kept) {
-    every index in 0..table.breakers.size {
-      every undecided in earlier[index].outages {
-        every outage in whole[index].outages {
-          if not undecided.has_ended and undecided.start == outage.start {
-            kept[index].outages.has(outage)
-          }
-        }
-      }
-    }
-  }
+  spec earlier = condense(table, lines, from, outage_limit)
+  spec whole = condense(table, lines, until, outage_limit)
+  claim hands_on_episodes(earlier, whole, result)
+  claim hands_on_outages(earlier, whole, result)
 
   awaited = awaited_after(condense(table, lines, from, outage_limit))
   cut_to_shift(condense(table, lines, until, outage_limit), lines, from, awaited)
