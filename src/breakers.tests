@@ -1,4 +1,4 @@
-import ./fixtures { table_text }
+import ./testing/fixtures { table_text }
 
 test "each breaker gets its own contacts and limits" {
   parsed = Table.parse(table_text)

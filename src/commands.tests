@@ -1,6 +1,6 @@
 import ./condense { Condensed }
 import ./episodes { Outcome }
-import ./fixtures { blinks, closes, condensed, log_of, opens }
+import ./testing/fixtures { blinks, closes, condensed, log_of, opens }
 import ./leftovers { Reason }
 
 // North has 2 s to answer a command. The last line lets every other limit run out.

@@ -1,5 +1,5 @@
 import ./episodes { Outcome }
-import ./fixtures { at, closes, condensed, log_of, opens, table_text }
+import ./testing/fixtures { at, closes, condensed, log_of, opens, table_text }
 import ./leftovers { Reason }
 import ./movements { Position }
 

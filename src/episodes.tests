@@ -1,7 +1,7 @@
-import ./fixtures { at, blinks, closes, north_limits, opens, readings_of }
 import ./movements { find_movements }
-import ./outage_model { moves_in }
-import ./storms { Step, condense_steps, noise }
+import ./testing/noise { Step, condense_steps, noise }
+import ./testing/fixtures { at, blinks, closes, north_limits, opens, readings_of }
+import ./testing/movement_model { moves_in }
 
 // North settles in 10 ms, travels in 100 ms, recloses within 20 s and reclaims in a minute. It
 // chatters at 6 changes, with pauses of up to 1 s.

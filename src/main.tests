@@ -1,6 +1,6 @@
 // These tests run the real main on a simulated machine.
 import server/scenarios { CommandResult, run_command, write_file }
-import ./fixtures { log_of, table_text }
+import ./testing/fixtures { log_of, table_text }
 
 fn log_text() -> Text {
   log_of("0 A OFF; 40 B ON; 45 B ON STATUS; 500 B OFF; 540 A ON; 99000 X ON").join("\n")

@@ -1,4 +1,4 @@
-import ./fixtures { at, north_limits, readings_of }
+import ./testing/fixtures { at, north_limits, readings_of }
 
 // Gives each movement's kind and final position, in a log that ends at 5000 ms. North settles in
 // 10 ms, travels in 100 ms, and may pause for 1 s in a spell of chatter.

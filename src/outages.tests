@@ -1,4 +1,7 @@
-import ./fixtures { at, blinks, closes, condensed, log_of, opens }
+import ./testing/fixtures { at, blinks, closes, condensed, log_of, opens }
+import ./testing/movement_model { position_at }
+import ./testing/noise { Step, condense_steps, noise }
+import ./testing/outage_model { model_outages }
 
 // North settles in 10 ms, travels in 100 ms and reclaims in a minute. A flicker may last for 1 s.
 fn north(script: Str, end_ms: Int = 900_000, limit: Duration = 5m) -> BreakerOutages {
@@ -48,10 +51,10 @@ test "an outage is planned only if it begins with a planned_open" {
 }
 
 test "chatter and flickers affect no outage, but a contact that sticks does" {
-  noise =
+  flutter =
     each(blinks(9000), "9000 A OFF; 10000 A ON", blinks(60_400) + blinks(60_520) + blinks(61_000))
-  expect spans(opens(0) + closes(500) + noise) == "0-540"
-  expect spans(found_closed + noise) == ""
+  expect spans(opens(0) + closes(500) + flutter) == "0-540"
+  expect spans(found_closed + flutter) == ""
   expect spans(opens(0) + closes(500) + "9000 A OFF; 10001 A ON") == "0-10001"
 }
 
@@ -148,4 +151,44 @@ test "a breaker's total has only its sustained outages, less their doubt" {
   row = north(momentary + planned + doubted + opens(800_000), limit: 10s)
   expect OutageKind.all.map(kind => row.count(kind)) == [1, 2, 1, 0]
   expect row.sustained_time() == 118_040ms
+}
+
+test "outages are those of the model" (seed: u32, has_ties: Bool, skip: u8) {
+  // A status line with the time of a good one may be its copy, which news_in can't tell.
+  drawn = noise(seed, has_ties).map(step => if has_ties and step.mark == "STATUS" {
+    Step { ..step, mark: "GOOD" }
+  } else {
+    step
+  })
+
+  // Noise begins with the breaker closed, so the log is also joined partway through.
+  steps = drawn[min(Int(skip) % 8, drawn.size)..]
+  limit = each(0s, 80ms, 21s, 5m)
+  result = condense_steps(steps, limit: limit)
+  planned = result.episodes.filter(e => e.outcome == :planned_open).map(e => e.start)
+  north = (result.breakers else panic("outages were asked for"))[0]
+  expect north.outages == model_outages(steps, planned, limit)
+
+  match position_at(steps, at((steps.last() else return).ms)) {
+    some(position) => expect north.position == position
+    none => expect north.position is :moving | :unknown
+  }
+}
+
+test "asking for outages changes no episode or leftover" (seed: u32) {
+  steps = noise(seed, true)
+  (plain, result) = (condense_steps(steps), condense_steps(steps, limit: 5m))
+  expect (result.episodes, result.leftovers) == (plain.episodes, plain.leftovers)
+}
+
+test "replaying the log from any line changes no outage" (seed: u32, skip: u8, as_status: Bool) {
+  steps = noise(seed, true)
+  replay = steps[Int(skip) % (steps.size + 1)..].map(step => if as_status and step.mark == "GOOD" {
+    Step { ..step, mark: "STATUS" }
+  } else {
+    step
+  })
+
+  expect condense_steps(steps + replay, limit: 21s).breakers
+    == condense_steps(steps, limit: 21s).breakers
 }

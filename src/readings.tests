@@ -1,4 +1,4 @@
-import ./fixtures { readings_of }
+import ./testing/fixtures { readings_of }
 
 fn repeated_lines(script: Str) -> List<Int> {
   var leftovers = List<Leftover>()

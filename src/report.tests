@@ -1,6 +1,6 @@
 // The proofs stop at what `condense` returns, so these read each printed report back.
 import ./event_log { parse_time }
-import ./storms { condense_steps, noise }
+import ./testing/noise { condense_steps, noise }
 
 fn number(text: Str) -> Int { text.to_int() else panic("{text} is a number") }
 

@@ -1,9 +1,10 @@
 import random
 import ./episodes { Outcome }
-import ./fixtures { at, blinks, closes, condensed, log_of, opens, table_text }
 import ./leftovers { Reason }
 import ./outages { OutageKind }
-import ./storms { Step, log_of_steps, noise, position_at, state_at }
+import ./testing/fixtures { at, blinks, closes, condensed, log_of, opens, table_text }
+import ./testing/movement_model { position_at, state_at }
+import ./testing/noise { Step, log_of_steps, noise }
 
 fn shift_of(log: [Text], from_ms: Int, until: Moment?) -> Condensed {
   condense_shift(Table.parse(table_text), log.map(line => copy line.bytes), at(from_ms), until, 5m)

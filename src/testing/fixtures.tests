@@ -1,8 +1,8 @@
 // What the tests of several modules share.
-import ./breakers { Limits, Table }
-import ./condense { Condensed, condense }
-import ./event_log
-import ./readings { Reading }
+import ../breakers { Limits, Table }
+import ../condense { Condensed, condense }
+import ../event_log
+import ../readings { Reading }
 
 pub const table_text = """
   breaker,a_contact,b_contact,open_command,close_command,settle,travel,reclose_wait,reclaim,command_wait,chatter_gap,chatter_changes

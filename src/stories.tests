@@ -1,10 +1,10 @@
 // Generated logs. Some are written from a story whose outcomes are known, and some are noise, of
 // which the rules still have to hold.
 import random
-import ./condense { Condensed }
 import ./episodes { Outcome }
-import ./fixtures { at, condensed, log_of, table_text }
-import ./movements { Position }
+import ./testing/fixtures { at, condensed, log_of, table_text }
+import ./testing/movement_model { news_in, operations_in, position_at, rested, state_at }
+import ./testing/noise { Step, condense_steps, log_of_steps, noise }
 
 type Attempts = Int where 1 <= it <= 4
 
@@ -154,55 +154,6 @@ test "a storm's story is told back" (incidents: List<Incident>, seed: u32) {
     == story.verdicts
 }
 
-// Noise pauses for about as long as each of North's limits, and mostly has good changes of A and B.
-const pauses = [1, 9, 10, 40, 40, 40, 100, 101, 1000, 2000, 20_000, 20_001, 60_000, 60_001]
-const contacts = ["A", "B", "A", "B", "A", "B", "OPEN", "CLOSE"]
-
-pub data Step { ms: Int, contact: Text, is_on: Bool, mark: Text }
-
-pub fn noise(seed: u32, allow_ties: Bool) -> List<Step> {
-  var rng = random.new(seed), steps = List<Step>(), ms = 0, on = Set.of(["A"])
-  for _ in 0..rng.below(80) {
-    // Most movements are completed in time, or hardly any log would have a clean reclosure.
-    completes = on.has("A") == on.has("B") and rng.below(4) > 0
-    pause = if completes { 40 } else { pauses[rng.below(pauses.size)] }
-    if not allow_ties or rng.below(4) > 0 { ms += pause }
-
-    other = if steps.last()?.contact == "A" { "B" } else { "A" }
-    contact = if completes { other } else { contacts[rng.below(contacts.size)] }
-    is_on = on.has(contact) == (rng.below(10) == 0)
-    if is_on { on.add(contact) } else { _ = on.swap_remove(contact) }
-    mark = match rng.below(20) {
-      0 => "BAD"
-      1 => "STATUS"
-      else => "GOOD"
-    }
-
-    steps.push(Step { ms, contact, is_on, mark })
-
-    // The contact bounces faster than the recorder's clock ticks.
-    while allow_ties and rng.below(4) == 0 {
-      if on.has(contact) { _ = on.swap_remove(contact) } else { on.add(contact) }
-      steps.push(Step { ms, contact, is_on: on.has(contact), mark: "GOOD" })
-    }
-  }
-
-  steps
-}
-
-pub fn log_of_steps(steps: [Step]) -> List<Text> {
-  lines = steps.map(s => "{s.ms} {s.contact} {if s.is_on { "ON" } else { "OFF" }} {s.mark}")
-  log_of(lines.join(";"))
-}
-
-pub fn condense_steps(
-  steps: [Step],
-  table: Str = table_text,
-  limit: Duration? = none,
-) -> Condensed {
-  condensed(log_of_steps(steps), table: table, outage_limit: limit)
-}
-
 test "every line is accounted for once" (seed: u32) {
   steps = noise(seed, true)
   result = condense_steps(steps)
@@ -273,22 +224,6 @@ test "the order in which lines arrive changes no verdict" (seed: u32) {
     == condense_steps(steps).episodes.map(e => (e.start, e.end, e.outcome, e.position))
 }
 
-// What the log says of a contact at a time, or none if that can't be trusted.
-pub fn state_at(steps: [Step], contact: Str, time: Moment) -> Bool? {
-  own = steps.filter(step => step.contact == contact)
-  if own.last_where(step => at(step.ms) <= time) is some(last) {
-    return if last.mark == "BAD" { none } else { last.is_on }
-  }
-
-  first = try own.first()
-  if first.mark == "GOOD" { not first.is_on } else { none }
-}
-
-pub fn position_at(steps: [Step], time: Moment) -> Position? {
-  (a, b) = (try state_at(steps, "A", time), try state_at(steps, "B", time))
-  if a == b { none } else if a { :closed } else { :open }
-}
-
 test "an episode's position is what the contacts say at its end" (seed: u32) {
   steps = noise(seed, true)
   for episode in condense_steps(steps).episodes {
@@ -306,44 +241,6 @@ test "a log that ends with the contacts agreeing says so" (seed: u32) {
     expect condense_steps(steps).episodes
       .any(e => e.end == end and e.position is :moving | :unknown)
   }
-}
-
-// What a step says of its contact, or none if that can't be trusted.
-pub fn Step.state(self) -> Bool? {
-  if @mark == "BAD" { none } else { @is_on }
-}
-
-// The steps of A and B that don't repeat their contact's step before.
-pub fn news_in(steps: [Step]) -> List<Step> {
-  var news = List<Step>()
-  for step in steps.filter(step => step.contact is "A" | "B") {
-    if news.last_where(earlier => earlier.contact == step.contact) is some(previous)
-        and previous.state() == step.state() {
-      continue
-    }
-
-    news.push(step)
-  }
-
-  news
-}
-
-// When good lines alone took the breaker from one settled position to the other, and to which.
-fn operations_in(steps: [Step]) -> List<(Moment, Position)> {
-  news = news_in(steps)
-  var operations = List<(Moment, Position)>(), settled = position_at(steps, at(-1)), was_seen = true
-  for index, step in news {
-    if step.mark != "GOOD" { was_seen = false }
-    position = position_at(steps, at(step.ms)) else continue
-    if news.get(index + 1) is some(next) and next.ms - step.ms < 10 { continue }
-    if was_seen and settled is not none and settled != position {
-      operations.push((at(step.ms), position))
-    }
-
-    (settled, was_seen) = (position, true)
-  }
-
-  operations
 }
 
 test "each operation is counted once, in the episode that it falls in" (seed: u32, has_ties: Bool) {
@@ -396,15 +293,6 @@ test "an episode lasts from its first change to its last, or to the log's end" (
       expect episode.end == last or episode.end == at(steps[steps.size - 1].ms)
     }
   }
-}
-
-// Says whether the breaker rested in that position, for long enough to settle, within the span.
-fn rested(steps: [Step], position: Position, start: Moment, span: Duration) -> Bool {
-  steps.any(step => {
-    time = at(step.ms)
-    start < time <= start + span
-      and List.filled_by(10, ms => time + ms * 1ms).all(t => position_at(steps, t) == position)
-  })
 }
 
 test "a reclosure stayed closed, and a lockout stayed open" (seed: u32) {
