@@ -1,7 +1,9 @@
+import random
 import ./condense { Condensed }
 import ./episodes { Outcome }
-import ./testing/fixtures { blinks, closes, condensed, log_of, opens }
 import ./leftovers { Reason }
+import ./testing/fixtures { blinks, closes, condensed, log_of, opens }
+import ./testing/noise { Step, condense_steps, noise }
 
 // North has 2 s to answer a command. The last line lets every other limit run out.
 fn run(script: Str) -> Condensed { condensed(log_of("{script}; 999000 OTHER ON")) }
@@ -89,4 +91,37 @@ test "only the movement after first status lines may be an attempt, and not on c
 
 test "a fault just after a planned closing is an episode of its own" {
   expect outcomes("0 CLOSE ON; {closes(100)} {opens(200)}") == [:planned_close, :no_reclose]
+}
+
+test "an outage of a command's contact changes no episode" (seed: u32, is_marked: Bool) {
+  // At each line of A or B, both command contacts go bad, and are then repeated as they were.
+  steps = noise(seed, false)
+  var outages = List<Step>()
+  for index, step in steps {
+    if step.contact is "OPEN" | "CLOSE" { continue }
+    for contact in ["OPEN", "CLOSE"] {
+      own = steps[..index].filter(s => s.contact == contact)
+      last = own.last_where(s => s.is_on or s.mark != "BAD") else continue
+      outages.push(Step { ..last, ms: step.ms, mark: "BAD" })
+      outages.push(Step { ..last, ms: step.ms, mark: if is_marked { "STATUS" } else { "GOOD" } })
+    }
+  }
+
+  expect condense_steps(steps + outages).episodes == condense_steps(steps).episodes
+}
+
+test "a line that only repeats a command's state makes no switching planned" (seed: u32) {
+  // Many lines are bad, and at each line of A or B, both command contacts repeat their last state.
+  var rng = random.new(seed), steps = List<Step>(), repeats = List<Step>()
+  for step in noise(seed, false) {
+    is_command = step.contact is "OPEN" | "CLOSE"
+    steps.push(if is_command and rng.below(2) == 0 { Step { ..step, mark: "BAD" } } else { step })
+    if is_command { continue }
+    for contact in ["OPEN", "CLOSE"] {
+      last = steps.last_where(s => s.contact == contact) else continue
+      if last.is_on { repeats.push(Step { ..last, ms: step.ms, mark: "GOOD" }) }
+    }
+  }
+
+  expect condense_steps(steps + repeats).episodes == condense_steps(steps).episodes
 }

@@ -1,7 +1,9 @@
+import random
 import ./episodes { Outcome }
-import ./testing/fixtures { at, closes, condensed, log_of, opens, table_text }
 import ./leftovers { Reason }
 import ./movements { Position }
+import ./testing/fixtures { at, closes, condensed, log_of, opens, table_text }
+import ./testing/noise { Step, condense_steps, noise }
 
 fn outline(result: Condensed) -> List<(Text, Outcome, List<Int>)> {
   result.episodes.map(episode => (episode.breaker, episode.outcome, episode.lines))
@@ -81,4 +83,30 @@ test "an earlier end sets the later lines aside" {
   result = condensed(log_of(opens(0) + closes(500)), at(500))
   expect outline(result) == [("North", :unfinished, [1, 2, 3])]
   expect result.leftovers == [Leftover { line: 4, reason: :after_end }]
+}
+
+test "every line is accounted for once" (seed: u32) {
+  steps = noise(seed, true)
+  result = condense_steps(steps)
+  lines = result.episodes.flat_map(e => e.lines) + result.leftovers.map(leftover => leftover.line)
+  expect lines.sorted() == List.filled_by(steps.size, index => index + 1)
+}
+
+test "replaying the log from any line changes no episode" (seed: u32, skip: u8, as_status: Bool) {
+  steps = noise(seed, true)
+  replay = steps[Int(skip) % (steps.size + 1)..].map(step => if as_status and step.mark == "GOOD" {
+    Step { ..step, mark: "STATUS" }
+  } else {
+    step
+  })
+
+  expect condense_steps(steps + replay).episodes == condense_steps(steps).episodes
+}
+
+test "the order in which lines arrive changes no verdict" (seed: u32) {
+  steps = noise(seed, false)
+  var shuffled = copy steps, rng = random.new(seed)
+  rng.shuffle(edit shuffled)
+  expect condense_steps(shuffled).episodes.map(e => (e.start, e.end, e.outcome, e.position))
+    == condense_steps(steps).episodes.map(e => (e.start, e.end, e.outcome, e.position))
 }

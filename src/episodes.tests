@@ -1,7 +1,7 @@
 import ./movements { find_movements }
-import ./testing/noise { Step, condense_steps, noise }
 import ./testing/fixtures { at, blinks, closes, north_limits, opens, readings_of }
-import ./testing/movement_model { moves_in }
+import ./testing/movement_model { moves_in, news_in, operations_in, position_at, rested, state_at }
+import ./testing/noise { Step, condense_steps, noise }
 
 // North settles in 10 ms, travels in 100 ms, recloses within 20 s and reclaims in a minute. It
 // chatters at 6 changes, with pauses of up to 1 s.
@@ -188,5 +188,105 @@ test "whatever leaves a breaker open, a closing within the wait is a possible at
       reclaim_from = if move.is_operation { move.end } else { move.start }
       expect (episode.end >= next.end) == (next.start - reclaim_from <= 1m)
     }
+  }
+}
+
+test "status lines alone make no operation" (seed: u32) {
+  steps = noise(seed, true).map(step => Step { ..step, mark: "STATUS" })
+  expect condense_steps(steps).episodes.all(e => e.openings + e.closings == 0)
+}
+
+test "an episode's position is what the contacts say at its end" (seed: u32) {
+  steps = noise(seed, true)
+  for episode in condense_steps(steps).episodes {
+    match position_at(steps, episode.end) {
+      some(position) => expect episode.position == position
+      none => expect episode.position is :moving | :unknown
+    }
+  }
+}
+
+test "a log that ends with the contacts agreeing says so" (seed: u32) {
+  steps = noise(seed, true)
+  end = at((steps.last() else return).ms)
+  if state_at(steps, "A", end) is some(a) and state_at(steps, "B", end) == a {
+    expect condense_steps(steps).episodes
+      .any(e => e.end == end and e.position is :moving | :unknown)
+  }
+}
+
+test "each operation is counted once, in the episode that it falls in" (seed: u32, has_ties: Bool) {
+  // A status line with the time of a good one may be its copy, which operations_in can't tell.
+  steps = noise(seed, has_ties).map(step => if has_ties and step.mark == "STATUS" {
+    Step { ..step, mark: "GOOD" }
+  } else {
+    step
+  })
+
+  operations = operations_in(steps)
+  counted = condense_steps(steps).episodes.filter(e => e.openings + e.closings > 0)
+
+  expect counted.sum(e => e.openings + e.closings) == operations.size
+  for episode in counted {
+    own = operations.filter(((time, _)) => episode.start <= time <= episode.end)
+    expect episode.openings == own.count(((_, position)) => position == :open)
+    expect episode.closings == own.count(((_, position)) => position == :closed)
+  }
+}
+
+test "contacts that agree for longer than the travel time are never passed over" (seed: u32) {
+  steps = noise(seed, true)
+  (news, episodes) = (news_in(steps), condense_steps(steps).episodes)
+  for index, step in news {
+    (from, to) = (at(step.ms), at((news.get(index + 1) else steps[steps.size - 1]).ms))
+    if to - from > 100ms
+        and state_at(steps, "A", from) is some(a)
+        and state_at(steps, "B", from) == a {
+      expect episodes.any(
+        e => e.start <= from and to <= e.end and e.outcome is :unknown | :chatter | :unseen_change
+      )
+    }
+  }
+}
+
+test "an episode lasts from its first change to its last, or to the log's end" (seed: u32) {
+  steps = noise(seed, true)
+  for episode in condense_steps(steps).episodes {
+    changes = episode.lines.map(line => steps[line - 1]).filter(step => step.contact is "A" | "B")
+    expect episode.start == at(changes[0].ms)
+
+    last = at(changes[changes.size - 1].ms)
+    both_heard = ["A", "B"].all(contact => state_at(steps, contact, last) is not none)
+    if episode.position is :open | :closed {
+      expect episode.end == last
+    } else if both_heard {
+      expect episode.end == at(steps[steps.size - 1].ms)
+    } else {
+      expect episode.end == last or episode.end == at(steps[steps.size - 1].ms)
+    }
+  }
+}
+
+test "a reclosure stayed closed, and a lockout stayed open" (seed: u32) {
+  // Few reclosures get past the noise's bad lines and commands, so it's also tried without them.
+  drawn = noise(seed, true)
+  trusted =
+    drawn.filter(step => step.contact is "A" | "B").map(step => Step { ..step, mark: "GOOD" })
+  steps = each(drawn, trusted)
+  for episode in condense_steps(steps).episodes {
+    if episode.outcome == :reclosed { expect not rested(steps, :open, episode.end, 1m) }
+    if episode.outcome is :lockout | :no_reclose {
+      expect not rested(steps, :closed, episode.end, 20s)
+    }
+  }
+}
+
+test "a closing that may have been an automatic attempt is never called anything else" (seed: u32) {
+  // With no commands, only a whole wait spent open and trusted rules an attempt out.
+  steps = noise(seed, false).filter(step => step.contact is "A" | "B")
+  for episode in condense_steps(steps).episodes.filter(e => e.outcome == :closed) {
+    since = episode.start - 20s
+    expect not rested(steps, :closed, since, 20s)
+    expect not steps.any(step => step.mark == "BAD" and since <= at(step.ms) <= episode.start)
   }
 }
