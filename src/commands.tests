@@ -2,18 +2,15 @@ import random
 import ./condense { Condensed }
 import ./episodes { Outcome }
 import ./leftovers { Reason }
-import ./testing/fixtures { blinks, closes, condensed, log_of, opens }
+import ./testing/fixtures { at, blinks, closes, condensed, log_of, opens, outcomes, outline }
 import ./testing/noise { Step, condense_steps, noise }
 
-// North has 2 s to answer a command. The last line lets every other limit run out.
-fn run(script: Str) -> Condensed { condensed(log_of("{script}; 999000 OTHER ON")) }
-
-fn outcomes(script: Str) -> List<Outcome> { run(script).episodes.map(episode => episode.outcome) }
+// North has 2 s to answer a command. By the log's end, every other limit has run out too.
+fn run(script: Str) -> Condensed { condensed(log_of(script), at(1_000_000)) }
 
 test "a planned operation's episode has its command" {
   result = run("0 OPEN ON; {opens(100)} 300 OPEN OFF; 5000 CLOSE ON; {closes(5100)}")
-  expect result.episodes.map(episode => (episode.outcome, episode.lines))
-    == [(Outcome.planned_open, [1, 2, 3]), (Outcome.planned_close, [5, 6, 7])]
+  expect outline(result) == [(Outcome.planned_open, [1, 2, 3]), (Outcome.planned_close, [5, 6, 7])]
   expect result.leftovers[0] == Leftover { line: 4, reason: :idle_command }
 }
 
@@ -26,7 +23,7 @@ test "a command in the movement's first millisecond is in time, whichever line c
   expect outcomes("1000 A OFF; 1000 OPEN ON; 1040 B ON") == [:planned_open]
 }
 
-test "a command that's repeated after an outage doesn't hide a lockout" {
+test "a command that's repeated after a lost link doesn't hide a lockout" {
   lockout = opens(9100) + closes(9600) + opens(9700)
   expect outcomes("0 OPEN ON; 5000 OPEN ON BAD; 9000 OPEN ON; {lockout}") == [:lockout]
 }
@@ -43,7 +40,7 @@ test "a contact that a bad line showed on can give a command once it's seen off"
   expect outcomes("5000 OPEN ON BAD; {off}; 9000 OPEN ON; {opens(9100)}") == [:planned_open]
 }
 
-test "a contact that was off before an outage can give a command after it" {
+test "a contact that was off before a lost link can give a command after it" {
   expect outcomes("0 OPEN OFF; 5000 OPEN OFF BAD; 9000 OPEN ON; {opens(9100)}") == [:planned_open]
 }
 
@@ -93,21 +90,21 @@ test "a fault just after a planned closing is an episode of its own" {
   expect outcomes("0 CLOSE ON; {closes(100)} {opens(200)}") == [:planned_close, :no_reclose]
 }
 
-test "an outage of a command's contact changes no episode" (seed: u32, is_marked: Bool) {
+test "a lost link to a command's contact changes no episode" (seed: u32, is_marked: Bool) {
   // At each line of A or B, both command contacts go bad, and are then repeated as they were.
   steps = noise(seed, false)
-  var outages = List<Step>()
+  var lost_links = List<Step>()
   for index, step in steps {
     if step.contact is "OPEN" | "CLOSE" { continue }
     for contact in ["OPEN", "CLOSE"] {
       own = steps[..index].filter(s => s.contact == contact)
       last = own.last_where(s => s.is_on or s.mark != "BAD") else continue
-      outages.push(Step { ..last, ms: step.ms, mark: "BAD" })
-      outages.push(Step { ..last, ms: step.ms, mark: if is_marked { "STATUS" } else { "GOOD" } })
+      lost_links.push(Step { ..last, ms: step.ms, mark: "BAD" })
+      lost_links.push(Step { ..last, ms: step.ms, mark: if is_marked { "STATUS" } else { "GOOD" } })
     }
   }
 
-  expect condense_steps(steps + outages).episodes == condense_steps(steps).episodes
+  expect condense_steps(steps + lost_links).episodes == condense_steps(steps).episodes
 }
 
 test "a line that only repeats a command's state makes no switching planned" (seed: u32) {

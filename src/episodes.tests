@@ -1,24 +1,12 @@
-import ./movements { find_movements }
-import ./testing/fixtures { at, blinks, closes, north_limits, opens, readings_of }
+import ./testing/fixtures { at, blinks, closes, episodes_of, opens, outcomes }
 import ./testing/movement_model { moves_in, news_in, operations_in, position_at, rested, state_at }
-import ./testing/noise { Step, condense_steps, noise }
+import ./testing/noise { Step, condense_steps, noise, noise_for_models }
 
 // North settles in 10 ms, travels in 100 ms, recloses within 20 s and reclaims in a minute. It
 // chatters at 6 changes, with pauses of up to 1 s.
-fn episodes_of(script: Str, end_ms: Int) -> List<Episode> {
-  breaker = Breaker { name: "North", limits: north_limits() }
-  var leftovers = List<Leftover>()
-  readings = readings_of(script)
-  movements = find_movements(readings, breaker.limits, at(end_ms), proof_only(readings))
-  find_episodes(breaker, movements, at(end_ms), edit leftovers, proof_only(readings))
-}
-
-fn outcomes(script: Str, end_ms: Int = 1_000_000) -> List<Outcome> {
-  episodes_of(script, end_ms).map(episode => episode.outcome)
-}
 
 test "a reclosure at the second attempt is one episode" {
-  expect episodes_of(opens(0) + closes(500) + opens(600) + closes(9000), 1_000_000) == [
+  expect episodes_of(opens(0) + closes(500) + opens(600) + closes(9000)) == [
     Episode {
       breaker: "North",
       start: at(0),
@@ -66,7 +54,7 @@ test "a breaker that's caught between positions is moving, and then unknown unti
 
 test "a slow operation is counted, but makes the outcome unknown" {
   expect outcomes("0 A OFF; 100 B ON;" + closes(500)) == [:reclosed]
-  expect episodes_of("0 A OFF; 101 B ON;" + closes(500), 1_000_000)
+  expect episodes_of("0 A OFF; 101 B ON;" + closes(500))
       .map(e => (e.outcome, e.position, e.openings))
     == [(Outcome.unknown, Position.closed, 1)]
 }
@@ -99,7 +87,7 @@ test "a closing soon after doubt may be an attempt" {
 
 test "a closing soon after first status lines may be an attempt" {
   found_open = "0 A OFF STATUS; 1000 B ON STATUS;"
-  expect episodes_of(found_open + closes(1300) + opens(1500), 1_000_000)
+  expect episodes_of(found_open + closes(1300) + opens(1500))
       .map(e => (e.outcome, e.start, e.lines))
     == [(Outcome.unknown, at(1300), [3, 4, 5, 6])]
   expect outcomes(found_open + closes(21_000)) == [:unknown]
@@ -107,8 +95,8 @@ test "a closing soon after first status lines may be an attempt" {
   expect outcomes(found_open + "2000 A ON STATUS; 2000 B OFF STATUS") == [:unknown]
 
   // A flicker before the closing is no movement, and nor is one before the status lines.
-  expect outcomes(found_open + "2000 A ON; 2020 A OFF;" + closes(3000)) == [:unknown, :flicker]
-  expect outcomes("0 A ON; 20 A OFF; 1000 B ON STATUS;" + closes(3000)) == [:unknown, :flicker]
+  expect outcomes(found_open + "2000 A ON; 2020 A OFF;" + closes(3000)) == [:flicker, :unknown]
+  expect outcomes("0 A ON; 20 A OFF; 1000 B ON STATUS;" + closes(3000)) == [:flicker, :unknown]
 }
 
 test "a sequence that begins after first status lines ends as any other does" {
@@ -120,19 +108,19 @@ test "a sequence that begins after first status lines ends as any other does" {
 test "doubt in both the trip and the attempt leaves one episode" {
   trip = "0 A ON STATUS; 0 B OFF STATUS; 1000 A OFF BAD; 1020 A OFF; 1040 B ON;"
   attempt = "1500 B OFF BAD; 1520 B OFF; 1540 A ON;"
-  expect episodes_of(trip + attempt + opens(1700), 1_000_000).map(e => (e.outcome, e.start, e.end))
+  expect episodes_of(trip + attempt + opens(1700)).map(e => (e.outcome, e.start, e.end))
     == [(Outcome.unknown, at(1000), at(1740))]
 }
 
-test "an outage doesn't swallow a fault that comes after the reclaim time" {
-  outage = opens(0) + "1000 A OFF BAD; 50000 A ON STATUS; 50000 B OFF STATUS;"
-  expect outcomes(outage + opens(61_000)) == [:unknown]
-  expect outcomes(outage + opens(61_001)) == [:unknown, :no_reclose]
+test "a lost link doesn't swallow a fault that comes after the reclaim time" {
+  lost_link = opens(0) + "1000 A OFF BAD; 50000 A ON STATUS; 50000 B OFF STATUS;"
+  expect outcomes(lost_link + opens(61_000)) == [:unknown]
+  expect outcomes(lost_link + opens(61_001)) == [:unknown, :no_reclose]
 }
 
 test "a change while the link was down is reported, and isn't an operation" {
   script = closes(0) + "5000 A ON BAD; 90000 A OFF STATUS; 90000 B ON STATUS"
-  expect episodes_of(script, 1_000_000).map(e => (e.outcome, e.position, e.openings))
+  expect episodes_of(script).map(e => (e.outcome, e.position, e.openings))
     == [(Outcome.closed, Position.closed, 0), (Outcome.unseen_change, Position.open, 0)]
 }
 
@@ -150,7 +138,7 @@ test "a flicker that outlasts the travel time is unknown, unless it's part of ch
 test "chatter neither hides a reclosure nor holds it open" {
   chatter = blinks(60_000) + blinks(60_500) + blinks(61_000)
   expect outcomes(opens(0) + closes(500) + chatter + opens(61_500))
-    == [:reclosed, :no_reclose, :chatter]
+    == [:reclosed, :chatter, :no_reclose]
 }
 
 test "whatever leaves a breaker open, a closing within the wait is a possible attempt" (seed: u32) {
@@ -216,13 +204,7 @@ test "a log that ends with the contacts agreeing says so" (seed: u32) {
 }
 
 test "each operation is counted once, in the episode that it falls in" (seed: u32, has_ties: Bool) {
-  // A status line with the time of a good one may be its copy, which operations_in can't tell.
-  steps = noise(seed, has_ties).map(step => if has_ties and step.mark == "STATUS" {
-    Step { ..step, mark: "GOOD" }
-  } else {
-    step
-  })
-
+  steps = noise_for_models(seed, has_ties)
   operations = operations_in(steps)
   counted = condense_steps(steps).episodes.filter(e => e.openings + e.closings > 0)
 

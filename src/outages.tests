@@ -1,17 +1,16 @@
-import ./testing/fixtures { at, blinks, closes, condensed, log_of, opens }
+import ./testing/fixtures { at, blinks, closes, condensed, log_of, north_row, opens }
 import ./testing/movement_model { position_at }
-import ./testing/noise { Step, condense_steps, noise }
+import ./testing/noise { condense_steps, noise, noise_for_models, replay_of }
 import ./testing/outage_model { model_outages }
 
 // North settles in 10 ms, travels in 100 ms and reclaims in a minute. A flicker may last for 1 s.
-fn north(script: Str, end_ms: Int = 900_000, limit: Duration = 5m) -> BreakerOutages {
-  result = condensed(log_of(script), at(end_ms), outage_limit: limit)
-  (result.breakers else panic("outages were asked for"))[0]
+fn row_of(script: Str, end_ms: Int = 900_000, limit: Duration = 5m) -> BreakerOutages {
+  north_row(condensed(log_of(script), at(end_ms), outage_limit: limit))
 }
 
 // Gives each outage as "0-540" in milliseconds, with "..." after one that hasn't ended.
 fn spans(script: Str, end_ms: Int = 900_000) -> Text {
-  north(script, end_ms).outages
+  row_of(script, end_ms).outages
     .map(o => "{o.start.ms()}-{o.until.ms()}{if o.has_ended { "" } else { "..." }}")
     .join(" ")
 }
@@ -21,7 +20,7 @@ const found_closed = "0 A ON STATUS; 0 B OFF STATUS;"
 test "a lockout's outage lasts until it's restored, even through a closing onto the fault" {
   lockout = opens(0) + closes(500) + opens(600)
   retry = "200000 CLOSE ON; {closes(200_100)} {opens(200_200)}"
-  expect north(lockout + retry + closes(500_000)).outages.map(o => (o.start, o.until, o.openings))
+  expect row_of(lockout + retry + closes(500_000)).outages.map(o => (o.start, o.until, o.openings))
     == [(at(0), at(500_040), 3)]
 }
 
@@ -82,7 +81,7 @@ test "a breaker's position is the one at the log's end" {
     (opens(0) + "899 B OFF", Position.unknown),
     (opens(0) + "999 B ON BAD", Position.unknown),
   )
-  expect north(script, 1000).position == position
+  expect row_of(script, 1000).position == position
 }
 
 test "every breaker is listed, even if the log is empty" {
@@ -90,7 +89,7 @@ test "every breaker is listed, even if the log is empty" {
     == [BreakerOutages { name: "North" }, BreakerOutages { name: "South" }]
 }
 
-fn doubts_ms(script: Str) -> List<Int> { north(script).outages.map(outage => outage.doubt.ms()) }
+fn doubts_ms(script: Str) -> List<Int> { row_of(script).outages.map(outage => outage.doubt.ms()) }
 
 test "an operation is doubt only if it takes longer than the travel time" {
   expect doubts_ms("0 A OFF; 100 B ON; 500 B OFF; 600 A ON") == [0]
@@ -122,7 +121,7 @@ test "doubt reaches back no further than the outage's start" {
 }
 
 fn kinds(script: Str, limit: Duration, end_ms: Int = 900_000) -> List<OutageKind> {
-  north(script, end_ms, limit).outages.map(outage => outage.kind)
+  row_of(script, end_ms, limit).outages.map(outage => outage.kind)
 }
 
 test "an outage is sustained or momentary only if its doubt can't change that" {
@@ -148,25 +147,19 @@ test "a breaker's total has only its sustained outages, less their doubt" {
   momentary = opens(0) + closes(500)
   planned = "100000 OPEN ON; {opens(100_000)} {closes(200_000)}"
   doubted = opens(300_000) + "301000 B ON BAD; 303000 B ON STATUS;" + closes(320_000)
-  row = north(momentary + planned + doubted + opens(800_000), limit: 10s)
+  row = row_of(momentary + planned + doubted + opens(800_000), limit: 10s)
   expect OutageKind.all.map(kind => row.count(kind)) == [1, 2, 1, 0]
   expect row.sustained_time() == 118_040ms
 }
 
 test "outages are those of the model" (seed: u32, has_ties: Bool, skip: u8) {
-  // A status line with the time of a good one may be its copy, which news_in can't tell.
-  drawn = noise(seed, has_ties).map(step => if has_ties and step.mark == "STATUS" {
-    Step { ..step, mark: "GOOD" }
-  } else {
-    step
-  })
-
   // Noise begins with the breaker closed, so the log is also joined partway through.
+  drawn = noise_for_models(seed, has_ties)
   steps = drawn[min(Int(skip) % 8, drawn.size)..]
   limit = each(0s, 80ms, 21s, 5m)
   result = condense_steps(steps, limit: limit)
   planned = result.episodes.filter(e => e.outcome == :planned_open).map(e => e.start)
-  north = (result.breakers else panic("outages were asked for"))[0]
+  north = north_row(result)
   expect north.outages == model_outages(steps, planned, limit)
 
   match position_at(steps, at((steps.last() else return).ms)) {
@@ -183,12 +176,7 @@ test "asking for outages changes no episode or leftover" (seed: u32) {
 
 test "replaying the log from any line changes no outage" (seed: u32, skip: u8, as_status: Bool) {
   steps = noise(seed, true)
-  replay = steps[Int(skip) % (steps.size + 1)..].map(step => if as_status and step.mark == "GOOD" {
-    Step { ..step, mark: "STATUS" }
-  } else {
-    step
-  })
-
+  replay = replay_of(steps, skip, as_status)
   expect condense_steps(steps + replay, limit: 21s).breakers
     == condense_steps(steps, limit: 21s).breakers
 }

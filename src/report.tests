@@ -1,5 +1,6 @@
 // The proofs stop at what `condense` returns, so these read each printed report back.
 import ./event_log { parse_time }
+import ./testing/fixtures { north_row }
 import ./testing/noise { condense_steps, noise }
 
 fn number(text: Str) -> Int { text.to_int() else panic("{text} is a number") }
@@ -72,7 +73,7 @@ fn length_of(seconds: Str) -> Duration { number(seconds.replace(".", "")) * 1ms 
 
 test "both reports show each outage, and each breaker's row adds them up" (seed: u32) {
   result = condense_steps(noise(seed, true), limit: 21s)
-  north = (result.breakers else panic("outages were asked for"))[0]
+  north = north_row(result)
   (text, json_text) = (as_tables(result), as_json_lines(result))
   [_, _, outage_text, breaker_text] = text.split_text("\n\n").list() else panic("there are four")
   rows = rows_of(outage_text)

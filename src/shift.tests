@@ -2,7 +2,9 @@ import random
 import ./episodes { Outcome }
 import ./leftovers { Reason }
 import ./outages { OutageKind }
-import ./testing/fixtures { at, blinks, closes, condensed, log_of, opens, table_text }
+import ./testing/fixtures {
+  at, blinks, closes, condensed, log_of, north_row, opens, outline, table_text,
+}
 import ./testing/movement_model { position_at, state_at }
 import ./testing/noise { Step, log_of_steps, noise }
 
@@ -12,10 +14,6 @@ fn shift_of(log: [Text], from_ms: Int, until: Moment?) -> Condensed {
 
 fn shift(script: Str, from_ms: Int, until: Moment? = at(900_000)) -> Condensed {
   shift_of(log_of(script), from_ms, until)
-}
-
-fn outline(result: Condensed) -> List<(Outcome, List<Int>)> {
-  result.episodes.map(episode => (episode.outcome, episode.lines))
 }
 
 fn lines_left(result: Condensed, reason: Reason) -> List<Int> {
@@ -69,23 +67,19 @@ test "a start after the last line doesn't move the log's end" {
   expect shift(opens(0), 99_000, none).log_end == at(40)
 }
 
-fn north(result: Condensed) -> BreakerOutages {
-  (result.breakers else panic("outages were asked for"))[0]
-}
-
 test "an outage is left out only if it ended before the shift" {
   script = opens(0) + closes(500)
-  expect north(shift(script, each(540, 541, 60_539))).count(:momentary) == 1
-  expect north(shift(script, 60_540)) == BreakerOutages { name: "North", position: :closed }
+  expect north_row(shift(script, each(540, 541, 60_539))).count(:momentary) == 1
+  expect north_row(shift(script, 60_540)) == BreakerOutages { name: "North", position: :closed }
 
   // A planned one has no reclaim time to wait for.
   work = "0 OPEN ON; {script}"
-  expect north(shift(work, 540)).count(:planned) == 1
-  expect north(shift(work, 541)).outages == []
+  expect north_row(shift(work, 540)).count(:planned) == 1
+  expect north_row(shift(work, 541)).outages == []
 }
 
 test "an outage that the shift inherits keeps its start, its kind and its length" {
-  result = north(shift(opens(0) + closes(400_000), 399_000))
+  result = north_row(shift(opens(0) + closes(400_000), 399_000))
   expect result.outages.map(o => (o.start, o.kind)) == [(at(0), OutageKind.sustained)]
   expect result.sustained_time() == 400_040ms
 }
@@ -93,15 +87,15 @@ test "an outage that the shift inherits keeps its start, its kind and its length
 test "a breaker that's still out is reported, though the shift has no line at all" {
   result = shift(opens(0) + closes(500) + opens(600), 800_000, each(none, at(900_000)))
   expect result.episodes == []
-  expect north(result).position == :open
-  expect north(result).outages.map(o => (o.start, o.has_ended)) == [(at(0), false)]
+  expect north_row(result).position == :open
+  expect north_row(result).outages.map(o => (o.start, o.has_ended)) == [(at(0), false)]
 }
 
 test "an outage isn't left out until its reclaim time is up" {
   script = opens(0) + closes(500)
-  expect north(shift(script, 60_000, at(60_539))).count(:unknown) == 1
-  expect north(shift(script, 60_000, at(60_540))).count(:momentary) == 1
-  expect north(shift(script, 60_540, at(60_540))).outages == []
+  expect north_row(shift(script, 60_000, at(60_539))).count(:unknown) == 1
+  expect north_row(shift(script, 60_000, at(60_540))).count(:momentary) == 1
+  expect north_row(shift(script, 60_540, at(60_540))).outages == []
 }
 
 test "a verdict that's awaited at the handover is in the next shift's report" {
@@ -117,7 +111,7 @@ test "a verdict that's awaited at the handover is in the next shift's report" {
 test "a flicker across the handover keeps a verdict awaited, though its wait has run out" {
   result = shift(opens(0) + closes(500) + blinks(60_530), 60_550)
   expect outline(result) == [(:reclosed, []), (:flicker, [6])]
-  expect north(result).count(:momentary) == 1
+  expect north_row(result).count(:momentary) == 1
 }
 
 // The shift starts at one of the noise's lines, or a millisecond to either side.
@@ -153,8 +147,8 @@ test "a shift has what the whole report has from then on, and what's awaited" (
 
   expect result.leftovers == leftovers
 
-  over = north(earlier).outages.count(o => o.has_ended and o.until < at(from))
-  expect north(result).outages == north(whole).outages[over..]
+  over = north_row(earlier).outages.count(o => o.has_ended and o.until < at(from))
+  expect north_row(result).outages == north_row(whole).outages[over..]
 }
 
 test "what one shift leaves undecided, the next one prints" (seed: u32, pick: u8) {
@@ -170,9 +164,9 @@ test "what one shift leaves undecided, the next one prints" (seed: u32, pick: u8
     expect result.episodes.any(kept => Episode { ..kept, lines: decided.lines } == decided)
   }
 
-  for undecided in north(earlier).outages.filter(o => not o.has_ended) {
-    since = north(whole).outages.filter(o => o.until >= undecided.start)
-    expect since.all(outage => north(result).outages.has(outage))
+  for undecided in north_row(earlier).outages.filter(o => not o.has_ended) {
+    since = north_row(whole).outages.filter(o => o.until >= undecided.start)
+    expect since.all(outage => north_row(result).outages.has(outage))
   }
 }
 
@@ -184,7 +178,7 @@ test "a handover loses no line, and hides no breaker that's out or in doubt" (se
   expect lines.sorted() == List.filled_by(steps.size, index => index + 1)
 
   end = at((steps.last() else return).ms)
-  if position_at(steps, end) == :open { expect north(result).outages.last()?.until == end }
+  if position_at(steps, end) == :open { expect north_row(result).outages.last()?.until == end }
   if state_at(steps, "A", end) is some(a) and state_at(steps, "B", end) == a {
     expect result.episodes.any(e => e.end == end and e.position is :moving | :unknown)
   }

@@ -1,7 +1,9 @@
 // What the tests of several modules share.
 import ../breakers { Limits, Table }
 import ../condense { Condensed, condense }
+import ../episodes { Episode, Outcome }
 import ../event_log
+import ../outages { BreakerOutages }
 import ../readings { Reading }
 
 pub const table_text = """
@@ -51,6 +53,24 @@ pub fn condensed(
   outage_limit: Duration? = none,
 ) -> Condensed {
   condense(Table.parse(table), log.map(line => copy line.bytes), until, outage_limit)
+}
+
+// The episodes of a script, in a log that by default goes on until every limit has run out.
+pub fn episodes_of(script: Str, end_ms: Int = 1_000_000) -> List<Episode> {
+  condensed(log_of(script), at(end_ms)).episodes
+}
+
+pub fn outcomes(script: Str, end_ms: Int = 1_000_000) -> List<Outcome> {
+  episodes_of(script, end_ms).map(episode => episode.outcome)
+}
+
+// Each episode's outcome and lines.
+pub fn outline(result: Condensed) -> List<(Outcome, List<Int>)> {
+  result.episodes.map(episode => (episode.outcome, episode.lines))
+}
+
+pub fn north_row(result: Condensed) -> BreakerOutages {
+  (result.breakers else panic("outages were asked for"))[0]
 }
 
 // Each of these scripts for North is over 40 ms after it begins.

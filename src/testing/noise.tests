@@ -51,3 +51,23 @@ pub fn condense_steps(
 ) -> Condensed {
   condensed(log_of_steps(steps), table: table, outage_limit: limit)
 }
+
+// The steps from some point on, as a recorder sends them again, perhaps as status lines.
+pub fn replay_of(steps: [Step], skip: u8, as_status: Bool) -> List<Step> {
+  again = steps[Int(skip) % (steps.size + 1)..]
+  again.map(step => if as_status and step.mark == "GOOD" {
+    Step { ..step, mark: "STATUS" }
+  } else {
+    step
+  })
+}
+
+// A status line with the time of a good one may be its copy, which the models can't tell. So if
+// this noise has ties, its status lines become good ones.
+pub fn noise_for_models(seed: u32, has_ties: Bool) -> List<Step> {
+  noise(seed, has_ties).map(step => if has_ties and step.mark == "STATUS" {
+    Step { ..step, mark: "GOOD" }
+  } else {
+    step
+  })
+}

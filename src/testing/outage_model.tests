@@ -24,8 +24,9 @@ fn outage_from(
   limit: Duration,
 ) -> (Outage, Int) {
   ending = moves.find_where(move => {
-    is_held = move.end + 1m <= log_end and not moves.any(m => move.end < m.start <= move.end + 1m)
-    move.after == :closed and (is_planned or is_held)
+    stays_closed =
+      move.end + 1m <= log_end and not moves.any(m => move.end < m.start <= move.end + 1m)
+    move.after == :closed and (is_planned or stays_closed)
   })
 
   own = if ending is some(last) { moves[..last + 1] } else { moves }
