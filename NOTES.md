@@ -8,7 +8,7 @@ There are none.
 2. A breaker whose two contacts agree is shown as moving or unknown, never as open or closed.
 3. Status lines repeated after a reconnection never count as operations.
 4. I'm told that a breaker reclosed only if it stayed closed, and that it locked out only if it tried to close and then stayed open. That goes by the lines that can be read.
-5. A fault is never passed off as planned, in an episode or among a planned outage's openings. That takes an operator's command, just before the breaker moved that way, and a line that only repeats a command's state is no command.
+5. A fault is never passed off as planned switching, nor counted among a planned outage's openings. Both take an operator's command, just before the breaker moved that way, and a line that only repeats a command's state is no command.
 6. One chattering contact never counts as an operation. Blinks of either contact that are each shorter than `settle`, on a breaker that's otherwise at rest, change no verdict and no outage.
 7. From its first a or b line on, whenever a breaker is settled open, it's in exactly one outage.
 8. An outage that isn't planned has an END only if the breaker then stayed closed for `reclaim`, chatter and flickers aside.
@@ -54,4 +54,4 @@ There are none.
 - An outage that `GOOD` first lines show starts at the first a or b line, even if that line is part of a flicker.
 
 ### Shifts
-- A shift inherits an episode or an outage that ends exactly at TIME, and an outage with no END even if the breaker is closed and only `reclaim` is still to run. An inherited episode's counts can take in old lines that it doesn't list, such as those of an earlier attempt, and a command that's answered in the shift is still `before_start`.
+- A shift inherits an episode or an outage that ends exactly at TIME, and an outage with no END even if the breaker is closed and only `reclaim` is still to run.

@@ -1,6 +1,11 @@
 # condense
 
-Condenses a substation's log of contact changes into one record for each episode, telling successful reclosures from lockouts, chattering contacts and planned switching. Every line of the log is listed in one episode or among the leftovers. It can also report each breaker's outages, and which breakers are still open. There are [limits](#limits) to what it can tell.
+During a storm, a control room receives thousands of lines from a substation, each saying that one contact of a circuit breaker turned on or off. `condense` turns that log into a short report of what each breaker did. It tells a breaker that tripped and closed again by itself from one that gave up and stayed open, from a loose contact, and from an operator's planned switching. It can also report how long each breaker's supply was off, and report on just one shift.
+
+Its main rules are [proved](#whats-proved-and-whats-tested), such as that no line of the log is lost. There are also [limits](#limits) to what it can tell, and some of them can hide a lockout.
+
+## Running it
+Give it a table of the breakers and a log. From the top of this project, these commands build it and run it on an example:
 
     stet build
     tmp/main examples/breakers.csv examples/storm.log
@@ -20,6 +25,8 @@ first_status          6  1-6
 idle_command          1  37
 ```
 
+Each row of the first table is an *episode*, which is one thing that happened to one breaker. Mill Road tripped, closed again and stayed closed. Harbor tried twice to close and then stayed open, until an operator closed it at 04:02. One of Quarry's contacts chattered, and later stuck. The lines that belong to no episode are the *leftovers* in the second table.
+
 The arguments are `TABLE [LOG]`. With no log, or `-`, it reads standard input.
 - `--json` prints a line of JSON for each episode and each leftover.
 - `--outages 5m` adds the [outages](#outages), and calls those of over five minutes sustained.
@@ -28,10 +35,22 @@ The arguments are `TABLE [LOG]`. With no log, or `-`, it reads standard input.
 
 It exits with 0, or with 1 if the report lists malformed lines, 2 if the arguments or the table are wrong or a file can't be read, and 3 if the output couldn't be written. A closed pipe, as with `| head`, ends it quietly with 141.
 
+## Terms
+- A breaker has two **contacts** that should disagree. Its a contact is on when it's closed, and its b contact is on when it's open.
+- A **movement** runs from a breaker's first change until it settles in a position, or the log ends.
+- An **operation** is a movement in which the breaker was seen to open or to close. A **trip** is an opening that no operator asked for, and an **attempt** is an automatic closing soon after one.
+- A **blink** is a contact changing and coming back while the breaker stays where it is. Many blinks close together are **chatter**, and a few are a **flicker**. Neither counts as a movement.
+- A **status line** reports the state that a contact was found in, as after a reconnection. A breaker's **first status lines** give the position that it started in, and count as a movement.
+- **Doubt** is a movement in which the log doesn't show what the breaker did. It arises when a line of the a or b contact can't be trusted, a status line finds that one of them has changed, or the contacts neither operate nor just blink, as when one sticks.
+- A **verdict** is `reclosed`, `lockout` or `no_reclose`. It can be given only after a wait, to see that the breaker stays as it is.
+
 ## The log
+Each line says that one contact is on or off, in fixed columns.
+
 ```text
 2027-01-08 03:14:07.120 CB1.52A              OFF GOOD   any remark
 ```
+
 | Columns, in bytes | Field |
 |-|-|
 | 1-23 | The time. Lines may come in any order. |
@@ -56,6 +75,8 @@ It's a CSV file with a row for each breaker, like [examples/breakers.csv](exampl
 | `chatter_gap`, `chatter_changes` | Chatter is at least this many changes, with no pause longer than the gap. |
 
 ## The report
+The first table has a row for each episode, with one of these outcomes.
+
 | Outcome | What happened |
 |-|-|
 | `reclosed` | It opened, closed with no command after one attempt or more, and stayed closed for `reclaim`. |
@@ -64,12 +85,14 @@ It's a CSV file with a row for each breaker, like [examples/breakers.csv](exampl
 | `interrupted` | An operator switched it before one of those was decided. |
 | `planned_open`, `planned_close` | It answered an operator's command. That's a `GOOD` line that turns the command's contact on, and not one that repeats a `BAD` line. |
 | `closed` | It closed with no command, and not within `reclose_wait` of a trip, doubt or first status lines that left it open. |
-| `chatter`, `flicker` | One contact or both changed and came back, with no operation. A flicker has too few changes close together to be chatter. |
+| `chatter`, `flicker` | One contact or both blinked, with no operation. A flicker has too few changes close together to be chatter. |
 | `unseen_change` | It was found in the other position, after a status line or a bad one. |
 | `unknown` | Its contacts agreed for longer than `travel`, or couldn't be trusted. Or one stayed away for `settle` or longer, and the other blinked in that time. Or it closed with no command within `reclose_wait` of doubt or first status lines that left it open, and so may have made an attempt. |
 | `unfinished` | The log ends too soon to tell. |
 
 An episode lasts from its first change to its last, or to the log's end if the breaker never came to rest. POSITION is where it was then: `open`, `closed`, `moving` if its contacts agree and the travel time isn't up, or else `unknown`.
+
+The second table lists the lines that are in no episode, by the reason for that.
 
 | Leftover | The line |
 |-|-|
@@ -96,9 +119,7 @@ Harbor     closed            0          1        0  2800.239
 Quarry     unknown           0          0        0     0.000
 ```
 
-**A gap in the link with no `BAD` line can hide an outage.** It counts as time in which nothing happened, so a breaker that opened and closed again during the gap shows none.
-
-Here a *movement* runs from a breaker's first change until it settles or the log ends. First status lines and doubt, such as a `BAD` line of the a or b contact or a contact that sticks, are movements too. Chatter and flickers, even slow ones, are not, and affect no outage. `--until` sets the log's end here too.
+Outages go by the breaker's movements, so chatter and flickers, even slow ones, affect none. `--until` sets the log's end here too.
 - **An outage starts** at the first change of a movement that leaves the breaker open, unless one is going on. If `GOOD` first lines show that it was open beforehand, one starts at the first line of its a or b contact. Doubt that doesn't leave it open starts none.
 - **It ends** at the last change of a movement that leaves the breaker closed. If it began with a `planned_open`, that's the next such movement. Otherwise the log has to go on for all of `reclaim`, with no movement beginning in that time. So closing onto a fault continues a lockout's outage, but after planned work it starts a new one.
 
@@ -147,9 +168,9 @@ Harbor     closed            0          1        0  2800.239
 Quarry     unknown           0          0        0     0.000
 ```
 
-- **Old lines** are those whose time is before TIME, wherever they are in the file. They're all listed as `before_start`, by their numbers in the whole log. Malformed and blank lines have no time, so they're listed as usual. The old lines are still read, to know where each breaker was and what it was doing, so give it the whole log.
+- **Old lines** are those whose time is before TIME, wherever they are in the file. They're all listed as `before_start`, by their numbers in the whole log. Malformed and blank lines have no time, so they're listed as usual. The old lines are still read, to know where each breaker was, which lines are repeats and which commands were given, so give it the whole log.
 - **What was over before TIME is left out,** like Mill Road's reclosure and its outage. That's an episode whose last change is earlier, unless its breaker never came to rest, and an outage whose END is earlier, unless either was still undecided. The breakers' counts and SECONDS take in only the outages that are printed.
-- **What was still going on is printed whole,** like Harbor's outage and Quarry's stuck contact. It has a START before TIME, and the same outcome, kind, counts and SECONDS as without `--from`. But an episode lists only the shift's lines, or `-` if it has none.
+- **What was still going on is printed whole,** like Harbor's outage and Quarry's stuck contact. It has a START before TIME, and the same outcome, kind, counts and SECONDS as without `--from`. But an episode lists only the shift's lines, or `-` if it has none, so its counts can take in lines that it doesn't list.
 - **What the shift before left undecided is printed too,** in the same way. That's each episode that `--until TIME` calls `unfinished`, and each outage to which it gives no END. So a lockout at 13:59:50 gets its verdict in the report from 14:00. A wait that runs out exactly at TIME was decided in the earlier shift.
 
 **An outage that spans a handover counts in full in both shifts,** so don't add their totals together.
@@ -166,6 +187,7 @@ These can hide a lockout, or give the wrong verdict:
 - **A command whose line is `BAD` leaves no doubt either.** It's no command, so an operator's closing can be `reclosed`, and an opening `no_reclose`.
 
 These affect the outages:
+- **A gap in the link with no `BAD` line can hide an outage.** It counts as time in which nothing happened, so a breaker that opened and closed again during the gap shows none.
 - **One that spans a handover** counts in full in both shifts.
 - **Planned work can count as `sustained`,** if it begins within `reclaim` of a reclosure. So can an opening whose command looks like a repeat, because the line that turned the previous one off was lost.
 - **Time spent closed between reclosures counts as outage,** if it's within `reclaim`. Seven trips of 0.5 s, 55 s apart, are one outage of 330 s.
@@ -173,52 +195,28 @@ These affect the outages:
 - **A breaker whose b contact has failed has no outages.** Its reclosures can be `chatter`, and its lockout is `unknown`. In the outage tables, only its POSITION of `unknown` warns of that.
 
 ## What's proved, and what's tested
-What's proved holds for every table and every log. It's stated with four terms:
-- A *seen change* is a `GOOD` line that differs from that contact's line before it, if it has one.
-- A *command* is a seen change that turns a command's contact on. If an earlier line showed that contact on, even a `BAD` one, a line that isn't `BAD` has shown it off since.
-- A breaker is *settled open* when its contacts say open, and neither changes within `settle`.
-- A breaker *stays* closed, or open, if it does no more than chatter, which may last the whole wait. No contact is `BAD`, and it never settles in the other position. If its contacts agree, one of them changes within `travel` or `chatter_gap`, or in less than `settle`, whichever is longest.
+**In short,** it's proved that no line is lost, that the positions and operations in the report are in the log, that a verdict is given only if the breaker then stayed as it was, that planned switching had a command, and that a breaker which has settled open is in an outage. It's only tested that everything which happened is reported, with the right outcome and duration, and that the files are read and the report is printed correctly.
 
-These are proved of the episodes and leftovers, without `--from`:
+### Proved
+These hold for every table and every log, going by the lines that can be read. A breaker *stays* open or closed if neither contact is `BAD` or sticks, and it never settles in the other position. It may chatter all the while.
 - **Lines.** Every line's number is in exactly one episode or among the leftovers.
-- **Positions.** An episode's position is `open` or `closed` exactly when its breaker's lines say so at the episode's end. If the contacts agree then, it's `moving` or `unknown`. And if they agree when the log ends, the breaker has an episode that lasts until then, as moving or unknown.
-- **Counts.** For each opening or closing that an episode counts, it lists a seen change of each contact, going that way. So a `STATUS` line, a line that repeats the one before it, or one contact's chatter never makes an operation. Chatter, a flicker and an unseen change count none.
-- **Verdicts.** Each of these began with the breaker closed, and the log goes on for the whole of its wait:
-  - `reclosed` has at least one closing, and as many openings. The breaker then stays closed for `reclaim`.
-  - `lockout` has at least one closing, and one more opening than closings. The breaker then stays open for `reclose_wait`.
-  - `no_reclose` has one opening and no closing. The breaker then stays open for `reclose_wait`.
-- **Planned switching.** A `planned_open` is one opening, from closed to open within `travel`. It lists a command on the breaker's `open_command`, given at most `command_wait` before the episode starts. The same goes for `planned_close`, the other way round.
+- **Positions.** An episode or a breaker's row says `open` or `closed` exactly when the lines do, at the episode's end or the log's. Contacts that agree then are `moving` or `unknown`, and if they agree when the log ends, an episode says so.
+- **Operations.** For each one that an episode counts, it lists a `GOOD` line in which each contact changed that way. So a `STATUS` line, a line that repeats the one before it, or one contact's chatter never makes one.
+- **Verdicts.** Each began with the breaker closed, has openings and closings that fit it, and is given only if the breaker then stays closed or open for the whole wait.
+- **Planned switching.** It's one operation within `travel`, at most `command_wait` after a command for that direction. A line that only repeats a command's state, even after a `BAD` one, is no command.
+- **Outages.** From its first a or b line on, a breaker that has settled open is in exactly one. One that isn't planned has an END only if the breaker then stays closed for `reclaim`. A `planned` one has a command and one opening, a `sustained` one is over LIMIT without its DOUBT, and a `momentary` one has ended within LIMIT.
+- **Shifts.** A shift's episodes and outages are the whole report's, except that old lines are listed as `before_start`, so the lines behind an operation may be there. It leaves out nothing that ends at TIME or later, and no breaker that's open, or whose contacts agree, at the log's end. If `--until TIME` leaves an episode `unfinished` or an outage with no END, it prints the one with that breaker and START. If no line is before TIME, the report is unchanged.
 
-These are proved of the outages, with `--outages`:
-- **None is missed.** From a breaker's first a or b line to the log's end, whenever it's settled open, it's in an outage. No two of its outages overlap, and one stops short of the log's end only at a moment when the contacts say closed.
-- **Ends.** An outage that isn't planned has an END only if the log goes on for all of `reclaim`, and the breaker stays closed for that time.
-- **Planned outages.** A `planned` outage began with the breaker closed, at most `command_wait` after a command on `open_command`. Its OPENINGS is 1.
-- **Other kinds.** DOUBT is between zero and SECONDS. A `sustained` outage is over LIMIT without its DOUBT. A `momentary` one began with the breaker closed, has ended, and is within LIMIT.
-- **Breakers.** Each has a row, whose position is `open` or `closed` exactly when its lines say so at the log's end.
+The claims are on `condense` in [src/condense.stet](src/condense.stet), and on `condense_shift` and `cut_to_shift` in [src/shift.stet](src/shift.stet). [src/rules.stet](src/rules.stet) states their terms exactly, and [src/timeline.stet](src/timeline.stet) defines what the lines say at a given time. No rule relies on a check at run time. It isn't proved that the command never panics.
 
-With `--from`, a shift's report is cut from the whole report, and these are proved of it:
-- **Lines.** Every line's number is still listed exactly once. Every old line is `before_start`, and the other leftovers are as they were.
-- **Episodes.** Each is one of the whole report's, with the same times, outcome, position and counts, and it gains no lines. The changes and commands behind it may be listed under `before_start`. None that ends at TIME or later is left out.
-- **Outages.** Each is one of the whole report's, unchanged, and only those that ended before TIME are left out. Each breaker's position is as it was.
-- **Handovers.** If `--until TIME` calls an episode `unfinished`, the whole report's episode with that breaker and START is printed. The same goes for an outage to which it gives no END.
-- **Open breakers.** With `--outages`, a breaker is in exactly one outage whenever it's settled open, from TIME on or at the log's end. As above, that starts from its first a or b line.
-- **Contacts that agree.** If a breaker's contacts agree when the log ends, it still has an episode that says so.
-- **An early TIME.** If no line is before TIME, the report is unchanged.
+### Only tested
+- **Reading and printing** are outside the proofs. Those pass over a malformed line, so a verdict can be wrong if that line was a change.
+- **That what happened is reported.** The claims would allow `unknown` in place of any verdict, or no episode for an operation, a `BAD` contact, or contacts that agree for too long in the middle of the log.
+- **Attempts.** The claims don't say that a verdict's closings were automatic and had no doubt before them, or that a possible attempt isn't called `closed` or `unseen_change`.
+- **Blinks and repeats.** It's tested that short blinks change no verdict and no outage, that a `GOOD` line which repeats a state after a `BAD` one gives no operation, and that replaying the log changes no episode.
+- **Commands.** It's tested that only the latest counts, and only for the next movement, that an operation which answers it is called planned, and that `interrupted` takes one.
+- **Where episodes begin and end** is only tested, and so are their durations, their order and which lines each lists. So are each leftover's reason, and the choice between `moving` and `unknown` or `chatter` and `flicker`.
+- **That an outage is real, and no longer than it should be.** The claims would allow one outage for the whole log, a `planned` one that runs on over a later fault, or `unknown` in place of any kind. They don't fix DOUBT, an unplanned outage's OPENINGS or a breaker's totals.
+- **That a shift leaves out all that was decided before it,** and prints the rest once each and in order. It's also only tested that later lines don't move the START of what's undecided, that only old lines are `before_start`, and that the whole report is the one for the options given.
 
-The claims are on `condense` in [src/condense.stet](src/condense.stet), and for shifts in [src/shift.stet](src/shift.stet). [src/rules.stet](src/rules.stet) has their terms, and [src/timeline.stet](src/timeline.stet) defines what the lines say at a given time: a contact is as its latest line has it, and before a first line that's `GOOD` it was in the other state.
-
-The proofs stop there, and these are only tested:
-- **Reading and printing.** That's reading the options, the table and each line's columns, and printing the report. The proofs pass over a malformed line, so a verdict can be wrong if that line was a change.
-- **That what happened is reported.** The claims would allow `unknown` in place of any verdict, or an operation that's missed. They don't require an episode for a `BAD` contact, or for contacts that agree for too long in the middle of the log.
-- **That blinks change no verdict and no outage,** if each is shorter than `settle` and the breaker is otherwise at rest.
-- **That a verdict's closings were automatic attempts.** The claims would allow `reclosed` for a breaker that an operator closed hours later, or with a `BAD` line between the trip and the closing.
-- **That a closing which may have been an automatic attempt isn't called `closed` or `unseen_change`.** The [limits](#limits) say where it still can be.
-- **Commands.** That only the latest command counts, and only for the next movement. Also that an operation which answers it is called planned, and that `interrupted` takes a command.
-- **Repeats that look like seen changes.** That a `GOOD` line which repeats a state after a `BAD` one gives no operation. Also that replaying the log from an earlier line changes no episode, even if a contact changed twice in one millisecond.
-- **Where one episode ends and the next begins,** and so the durations. Also that an episode lists no lines but its own, the choice between `moving` and `unknown` or `chatter` and `flicker`, each leftover's reason, and the order of the records.
-- **That an outage is real, and no longer than it should be.** The claims would allow one outage for the whole log, a `planned` one that runs on over a later fault, or `unknown` in place of any kind. The amount of DOUBT, the OPENINGS of an outage that isn't planned, and each breaker's totals are only tested too.
-- **That a shift leaves out all that was decided before it,** and prints the rest once each and in order. Also that later lines don't move the START of what's undecided at a handover, that only old lines are `before_start`, and that the report which is cut is the one for the options given.
-
-The tests have cases at each time limit, generated storms whose outcomes are known, and generated noise with ties and bounces. On the noise, the counts and the outages are compared with plain models, and both reports are read back. A log of a million lines takes under a second and 150 to 300 MB, since the whole log is held in memory.
-
-No rule relies on a check at run time. It isn't proved that the command never panics.
+The tests have cases at each time limit, generated storms whose outcomes are known, and generated noise that's compared with the slow models in src/testing. `stet prove` checks the proofs, and `stet test --scripts` runs the tests. A log of a million lines takes under a second and 150 to 300 MB, since the whole log is held in memory.
