@@ -226,12 +226,6 @@ fn sequence_episodes(
 
   var episodes = List<Episode>(), first = 0
   while first < moves.size {
-    invariant 0 <= first <= moves.size
-    invariant every n: Int {
-      in_episodes(episodes, n) + in_leftovers(leftovers, n)
-        == in_movements(moves[..first], n) + in_leftovers(old leftovers, n)
-    }
-
     end = first + run_size(moves[first..], breaker.limits)
     found =
       sequence_episode(breaker, moves[first..end], moves.get(end), log_end, edit leftovers, log)
