@@ -2,7 +2,7 @@
 import ./breakers { Limits, Role }
 import ./leftovers { Leftover, in_leftovers }
 import ./movements { Kind, Movement, in_movements }
-import ./readings { Reading, in_readings }
+import ./readings { Reading, in_readings, without_repeats }
 import ./timeline { command_lines, gives_command, may_be_on }
 
 // A command is a good line that turns its contact on, when that wasn't already `held_on`. A status
@@ -23,7 +23,9 @@ pub fn find_commands(
       == in_readings(command_lines(log), n) + in_leftovers(old leftovers, n)
   }
 
-  claim every command in result { gives_command(log, command) }
+  claim every command in result {
+    without_repeats(log, is_repeat).has(command) and gives_command(log, command)
+  }
 
   var commands = List<Reading>(), held_on = Set<Role>()
   for at, reading in log {
